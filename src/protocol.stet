@@ -1,0 +1,79 @@
+// Parses a datagram into a request. README.md describes the protocol.
+import ./cherries { FreezingLimit, Kilograms, Load, WarmLimit }
+import ./rejection { Rejection }
+import ./requests { ContainerId, Request, Tag }
+import ./units { Celsius }
+
+// Splits "#tag request" in two. Returns none for any other datagram, which gets no reply. Replies
+// don't begin with "#", so two servers can't be set to answer each other forever.
+pub fn split_tag(datagram: [u8]) -> (Tag, Str)? {
+  text = try datagram.utf8()
+  (tag, request) = (try text.trim_end().strip_prefix("#")).cut(' ')
+  (try Tag.of(tag), request else "")
+}
+
+pub fn parse(text: Str) -> Request {
+  words = text.words().list()
+  match words[..] {
+    ["LOAD", id, ..] => {
+      var fields = Fields.parse(words[2..])
+      load = parse_load(edit fields)
+      fields.finish()
+      :load(parse_id(id), load)
+    }
+    ["LOAD", ..] => fail Rejection.syntax
+    else => fail Rejection.unknown
+  }
+}
+
+fn parse_id(word: Str) -> ContainerId { ContainerId.of(word) else fail Rejection.syntax }
+
+fn parse_load(edit fields: Fields) -> Load {
+  var load = Load { kilograms: in_range(Kilograms.of(fields.whole("kg"))) }
+  if fields.decimal<Celsius>("freezing_limit") is some(limit) {
+    load.freezing_limit = in_range(FreezingLimit.of(limit))
+  }
+
+  if fields.decimal<Celsius>("warm_limit") is some(limit) {
+    load.warm_limit = in_range(WarmLimit.of(limit))
+  }
+
+  load
+}
+
+fn in_range<T: Plain>(number: T?) -> T { number else fail Rejection.range }
+
+// A request's name=value fields that haven't been read yet.
+type Fields { unread: Map<Text, Text> }
+
+fn Fields.parse(words: [Str]) -> Fields {
+  var unread = Map<Text, Text>()
+  for word in words {
+    (name, value) = word.cut('=')
+    if unread.has(name) { fail Rejection.syntax }
+    unread[name] = value else fail Rejection.syntax
+  }
+
+  Fields { unread }
+}
+
+// Reads a whole number that the request has to have.
+fn Fields.whole(edit self, name: Str) -> Int {
+  value = @unread.swap_remove(name) else fail Rejection.syntax
+  value.to_int() else fail Rejection.syntax
+}
+
+// Replies show two places, so a limit with more would be shown as something that it isn't.
+type Hundredths = Decimal(2)
+
+// Reads a decimal that the request may leave out.
+fn Fields.decimal<D: Decimal>(edit self, name: Str) -> D? {
+  value = try @unread.swap_remove(name)
+  number = Hundredths.read(value) else fail Rejection.syntax
+  in_range(D.from_decimal(number, :down))
+}
+
+// Refuses any field that's left, so that a misspelled limit isn't silently replaced by its default.
+fn Fields.finish(self) {
+  if not @unread.is_empty() { fail Rejection.syntax }
+}

@@ -1,0 +1,18 @@
+expect parse("LOAD C1 warm_limit=4 kg=900 freezing_limit=-2.25")
+  == :load("C1", Load { kilograms: 900, freezing_limit: -2.25, warm_limit: 4 })
+
+test "a field that's missing, repeated, unexpected or malformed is refused" {
+  fields = each("", "kg", "kg=", "kg=1 kg=1", "kg=1.5", "kg=1 freezing=-1", "kg=1 warm_limit=1.234")
+  expect parse("LOAD C1 {fields}") fails :syntax
+}
+
+test "a number that's out of range is refused" {
+  fields = each("kg=0", "kg=28001", "kg=1 freezing_limit=0.01", "kg=1 warm_limit=9999999999999999")
+  expect parse("LOAD C1 {fields}") fails :range
+}
+
+test "no datagram makes the parser panic" (datagram: List<u8>, text: Text) {
+  _ = split_tag(datagram)
+  _ = parse(text) catch _ {}
+  _ = parse("LOAD C1 kg=1 warm_limit={text}") catch _ {}
+}

@@ -1,0 +1,7 @@
+// Why a request was refused. The client gets "ERR" and the case's name, and nothing has changed.
+pub type Rejection =
+  | unknown  // There's no such request.
+  | syntax   // A word or a field is missing, repeated, unexpected or malformed.
+  | range    // A number is out of range.
+  | loaded   // The container is already on a trip.
+  | full     // The yard has no room for another container.

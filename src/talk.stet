@@ -1,0 +1,62 @@
+// Answers datagrams. A command gets its reply only once it's safely on disk.
+import error
+import net
+import tasks
+import server/rules
+import ./protocol
+import ./rejection { Rejection }
+import ./requests { Request, Tag }
+import ./yard { database }
+
+// This fits in one packet on any common network. A longer request is dropped.
+pub const max_datagram_size = 1_400
+
+data Datagram { sender: net.Peer, bytes: List<u8> }
+
+// Gives each datagram a task of its own, until it's canceled or the socket fails.
+pub fn serve(socket: net.Socket) {
+  tasks.workers<Datagram>(
+    limits: tasks.request_limits,
+    () => next_datagram(socket),
+    datagram => handle_datagram(socket, datagram),
+  )
+}
+
+fn next_datagram(socket: net.Socket) -> tasks.Next<Datagram> {
+  var bytes = List<u8>()
+  match Udp.receive(socket, edit bytes, max_datagram_size) {
+    :ok(_, sender) => :ok(Datagram { sender, bytes })
+    :refused | :timed_out => :not_yet
+    :closed | :canceled | :malformed => :done
+  }
+}
+
+fn handle_datagram(socket: net.Socket, datagram: Datagram) {
+  (tag, request) = protocol.split_tag(datagram.bytes) else return
+
+  // A reply that can't be sent is like one that's lost, and the client will ask again.
+  _ = Udp.reply(socket, datagram.sender, reply_to(tag, request))
+}
+
+fn reply_to(tag: Tag, request: Str) -> Text {
+  answer = respond(protocol.parse(request)) catch e {
+    match e {
+      Rejection(reason) => return "ERR #{tag} {reason.name}\n"
+      error.Error(failure) => {
+        Log.line("the store failed: {failure}")
+        return "ERR #{tag} down\n"
+      }
+    }
+  }
+
+  "OK #{tag} {answer}\n"
+}
+
+fn respond(request: Request) -> Text {
+  match request {
+    :load(id, load) => {
+      database.change(rules.no_caller(), (state, _) => state.load(id, load))
+      "container={id}"
+    }
+  }
+}

@@ -1,0 +1,7 @@
+// The simulation works in exact decimals, so a run gives the same numbers on every machine. Six
+// places are enough to show what one minute does to twenty tonnes of fruit.
+
+pub type Celsius = Decimal(6)
+
+// The temperature of the yard's air, or of fruit that is being loaded.
+pub type Ambient = Celsius where -20 <= it <= 50
