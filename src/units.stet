@@ -5,3 +5,6 @@ pub type Celsius = Decimal(6)
 
 // The temperature of the yard's air, or of fruit that is being loaded.
 pub type Ambient = Celsius where -20 <= it <= 50
+
+// A gas's share of the air, by volume.
+pub type Percent = Decimal(6)
