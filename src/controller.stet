@@ -1,0 +1,74 @@
+// Chooses, each minute, how hard to cool and whether to vent or scrub.
+//
+// Fresh air costs cooling twice over, since it brings in the yard's heat and lets the fruit breathe
+// faster. The scrubber gives off heat too. So while the load is warm, the controller lets the air
+// go as stale as is safe, and only holds the gas targets once there's cooling to spare.
+must not panic
+
+import ./physics { Activity, Climate, Supply, Treatment }
+import ./units { Celsius, Percent }
+
+// The stalest air that the controller ever settles for.
+const oxygen_floor: Percent = 3
+const carbon_dioxide_ceiling: Percent = 15
+
+// How far carbon dioxide may overshoot before the vent helps the scrubber.
+const scrubber_slack: Percent = 1
+
+// How far above its target the fruit may be, and still count as cooled.
+const temperature_slack: Celsius = 1
+
+// Degrees of colder supply air, for each degree that the fruit is too warm.
+const gain = 4
+
+pub type TargetTemperature = Celsius where -4 <= it <= 30
+pub type TargetOxygen = Percent where oxygen_floor <= it <= 20
+pub type TargetCarbonDioxide = Percent where 0.5 <= it <= carbon_dioxide_ceiling
+
+// Oxygen is held up to its target, and carbon dioxide down to its own. Only the fruit's breathing
+// moves them the other way.
+pub data Targets {
+  temperature: TargetTemperature = 0,
+  oxygen: TargetOxygen = 5,
+  carbon_dioxide: TargetCarbonDioxide = 12,
+}
+
+pub fn hold_targets(climate: Climate, targets: Targets) -> Activity {
+  // However badly the load needs cooling, it's never left to suffocate.
+  claim if climate.air.oxygen < 3 or climate.air.carbon_dioxide > 16 { result.vents() }
+
+  run(climate, targets, choose_treatment(climate, targets))
+}
+
+fn run(climate: Climate, targets: Targets, treatment: Treatment) -> Activity {
+  :running(choose_supply(climate, targets.temperature, treatment), treatment)
+}
+
+fn choose_treatment(climate: Climate, targets: Targets) -> Treatment {
+  is_warm = climate.fruit > targets.temperature + temperature_slack
+
+  // If the yard is colder than the fruit, then fresh air helps to cool it.
+  saves_cooling = is_warm and climate.ambient >= climate.fruit
+  least_oxygen: Percent = if saves_cooling { oxygen_floor } else { targets.oxygen }
+  most_carbon_dioxide: Percent = if is_warm {
+    carbon_dioxide_ceiling
+  } else {
+    targets.carbon_dioxide
+  }
+
+  excess = climate.air.carbon_dioxide - most_carbon_dioxide
+  Treatment {
+    vents: climate.air.oxygen < least_oxygen or excess > scrubber_slack,
+    scrubs: excess > 0,
+  }
+}
+
+fn choose_supply(climate: Climate, target: TargetTemperature, treatment: Treatment) -> Supply {
+  claim climate.load.freezing_limit <= result <= climate.load.warm_limit
+
+  offset = Celsius.units(climate.heat_gain(treatment) / physics.supply_watts_per_degree)
+  ideal = target - offset - (climate.fruit - target) * gain
+
+  // The cartons nearest the unit take on the supply air's temperature, however warm the rest are.
+  min(max(ideal, climate.load.freezing_limit), climate.load.warm_limit)
+}
