@@ -1,4 +1,5 @@
 // These tests run the real main on a simulated network, disk and clock.
+import tasks
 import server/scenarios { checkpoint, power_loss, send_sigterm, start, udp_connect_to, write_bytes }
 
 with scenarios
@@ -16,9 +17,22 @@ fn ask(request: Str, client: Str = "yard") -> Text {
   exchange(client, "#t {request}").replace(" #t ", " ").trim_end()
 }
 
+fn tell(request: Str) { expect ask(request).starts_with("OK ") }
+
+// Returns the first value of each of the named fields.
+fn fields(reply: Str, names: Str) -> Text {
+  values = names.words().map(name => {
+    field = reply.words().first_where(word => word.starts_with("{name}="))
+      else panic("there's no {name} in: {reply}")
+    Text(field[name.size + 1..])
+  })
+
+  values.join(" ")
+}
+
 test "a reply repeats its request's tag" {
   with_server(() => {
-    expect exchange("yard", "#a1 LOAD C1 kg=20000\n") == "OK #a1 container=C1\n"
+    expect exchange("yard", "#a1 TIME\n") == "OK #a1 now=0\n"
     expect exchange("yard", "#a2 DANCE") == "ERR #a2 unknown\n"
   })
 }
@@ -42,9 +56,53 @@ test "a shutdown is prompt and clean" {
 
 test "a loaded container survives a power failure" {
   with_server(() => {
-    expect ask("LOAD C1 kg=20000") == "OK container=C1"
+    tell("LOAD C1 kg=20000 fruit=9")
+    tell("ADVANCE 100")
+    before = ask("STATUS C1")
     power_loss()
     start([])
-    expect ask("LOAD C1 kg=100") == "ERR loaded"
+    expect ask("STATUS C1") == before
+    expect ask("LOAD C1 kg=100 fruit=0") == "ERR loaded"
+  })
+}
+
+// ## Loading and time
+
+test "a container reports its load, targets, readings and what it's doing" {
+  with_server(() => {
+    expect ask("STATUS C1") == "ERR missing"
+    expect ask("LOAD C1 kg=20000 fruit=4 ambient=28 target=-0.5") == """
+      OK container=C1 now=0
+      kg=20000 freezing_limit=-1.50 warm_limit=5.00
+      target=-0.50 target_o2=5.00 target_co2=12.00
+      fruit=4.00 o2=20.90 co2=0.04 ambient=28.00
+      supply=-1.50 vent=off scrubber=off
+      """
+  })
+}
+
+// By hand: 10 kW of cooling, less about 2.3 kW of breathing, takes 3.7 degrees off in ten hours.
+test "as time passes the fruit cools, and the warmer load uses more oxygen" {
+  with_server(() => {
+    tell("LOAD cold kg=20000 fruit=1")
+    tell("LOAD warm kg=20000 fruit=20")
+    expect ask("ADVANCE 600") == "OK now=600"
+    expect fields(ask("STATUS cold"), "fruit o2 co2") == "0.12 19.16 1.78"
+    expect fields(ask("STATUS warm"), "fruit o2 co2") == "16.34 12.85 8.09"
+  })
+}
+
+test "time never goes back, or more than a day ahead" {
+  with_server(() => {
+    expect ask("ADVANCE 1441") == "ERR range"
+    expect ask("ADVANCE 1440") == "OK now=1440"
+    expect ask("ADVANCE 7") == "OK now=1440"
+  })
+}
+
+test "clients that advance the time at once don't overshoot" {
+  with_server(() => {
+    replies = simulate(only: [], () => tasks.map_index(3, i => ask("ADVANCE 40", "client-{i}")))
+    expect replies.all(reply => reply == "OK now=40")
   })
 }

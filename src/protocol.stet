@@ -1,8 +1,10 @@
 // Parses a datagram into a request. README.md describes the protocol.
 import ./cherries { FreezingLimit, Kilograms, Load, WarmLimit }
+import ./containers { Settings }
+import ./controller { TargetCarbonDioxide, TargetOxygen, TargetTemperature }
 import ./rejection { Rejection }
 import ./requests { ContainerId, Request, Tag }
-import ./units { Celsius }
+import ./units { Ambient, Celsius, Hundredths, Percent }
 
 // Splits "#tag request" in two. Returns none for any other datagram, which gets no reply. Replies
 // don't begin with "#", so two servers can't be set to answer each other forever.
@@ -15,18 +17,25 @@ pub fn split_tag(datagram: [u8]) -> (Tag, Str)? {
 pub fn parse(text: Str) -> Request {
   words = text.words().list()
   match words[..] {
+    ["TIME"] => :time
+    ["ADVANCE", minute] => :advance(in_range(Size.of(parse_whole(minute))))
+    ["STATUS", id] => :status(parse_id(id))
     ["LOAD", id, ..] => {
       var fields = Fields.parse(words[2..])
       load = parse_load(edit fields)
+      fruit = fields.decimal<Celsius>("fruit") else fail Rejection.syntax
+      settings = parse_settings(edit fields)
       fields.finish()
-      :load(parse_id(id), load)
+      :load(parse_id(id), load, in_range(Ambient.of(fruit)), settings)
     }
-    ["LOAD", ..] => fail Rejection.syntax
+    ["TIME" | "ADVANCE" | "STATUS" | "LOAD", ..] => fail Rejection.syntax
     else => fail Rejection.unknown
   }
 }
 
 fn parse_id(word: Str) -> ContainerId { ContainerId.of(word) else fail Rejection.syntax }
+
+fn parse_whole(word: Str) -> Int { word.to_int() else fail Rejection.syntax }
 
 fn parse_load(edit fields: Fields) -> Load {
   var load = Load { kilograms: in_range(Kilograms.of(fields.whole("kg"))) }
@@ -39,6 +48,16 @@ fn parse_load(edit fields: Fields) -> Load {
   }
 
   load
+}
+
+fn parse_settings(edit fields: Fields) -> Settings {
+  Settings {
+    temperature: fields.decimal<Celsius>("target").map(n => in_range(TargetTemperature.of(n))),
+    oxygen: fields.decimal<Percent>("target_o2").map(n => in_range(TargetOxygen.of(n))),
+    carbon_dioxide: fields.decimal<Percent>("target_co2")
+      .map(n => in_range(TargetCarbonDioxide.of(n))),
+    ambient: fields.decimal<Celsius>("ambient").map(n => in_range(Ambient.of(n))),
+  }
 }
 
 fn in_range<T: Plain>(number: T?) -> T { number else fail Rejection.range }
@@ -59,12 +78,8 @@ fn Fields.parse(words: [Str]) -> Fields {
 
 // Reads a whole number that the request has to have.
 fn Fields.whole(edit self, name: Str) -> Int {
-  value = @unread.swap_remove(name) else fail Rejection.syntax
-  value.to_int() else fail Rejection.syntax
+  parse_whole(@unread.swap_remove(name) else fail Rejection.syntax)
 }
-
-// Replies show two places, so a limit with more would be shown as something that it isn't.
-type Hundredths = Decimal(2)
 
 // Reads a decimal that the request may leave out.
 fn Fields.decimal<D: Decimal>(edit self, name: Str) -> D? {

@@ -1,14 +1,28 @@
-expect parse("LOAD C1 warm_limit=4 kg=900 freezing_limit=-2.25")
-  == :load("C1", Load { kilograms: 900, freezing_limit: -2.25, warm_limit: 4 })
+expect parse("LOAD C1 warm_limit=4 kg=900 fruit=3 freezing_limit=-2.25 target_o2=7.5")
+  == :load("C1", Load { kilograms: 900, freezing_limit: -2.25, warm_limit: 4 }, 3, Settings {
+    oxygen: 7.5,
+  })
+
+expect parse("ADVANCE -1") fails :range
+expect parse("STATUS") fails :syntax
+expect parse("STATUS a=b") fails :syntax
 
 test "a field that's missing, repeated, unexpected or malformed is refused" {
   fields = each("", "kg", "kg=", "kg=1 kg=1", "kg=1.5", "kg=1 freezing=-1", "kg=1 warm_limit=1.234")
-  expect parse("LOAD C1 {fields}") fails :syntax
+  expect parse("LOAD C1 fruit=0 {fields}") fails :syntax
 }
 
 test "a number that's out of range is refused" {
-  fields = each("kg=0", "kg=28001", "kg=1 freezing_limit=0.01", "kg=1 warm_limit=9999999999999999")
-  expect parse("LOAD C1 {fields}") fails :range
+  fields = each(
+    "kg=0",
+    "kg=28001",
+    "kg=1 freezing_limit=0.01",
+    "kg=1 warm_limit=9999999999999999",
+    "kg=1 target_o2=2.99",
+    "kg=1 target_co2=15.01",
+    "kg=1 ambient=51",
+  )
+  expect parse("LOAD C1 fruit=0 {fields}") fails :range
 }
 
 test "no datagram makes the parser panic" (datagram: List<u8>, text: Text) {

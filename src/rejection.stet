@@ -1,7 +1,9 @@
 // Why a request was refused. The client gets "ERR" and the case's name, and nothing has changed.
 pub type Rejection =
-  | unknown  // There's no such request.
-  | syntax   // A word or a field is missing, repeated, unexpected or malformed.
-  | range    // A number is out of range.
-  | loaded   // The container is already on a trip.
-  | full     // The yard has no room for another container.
+  | unknown        // There's no such request.
+  | syntax         // A word or a field is missing, repeated, unexpected or malformed.
+  | range          // A number is out of range.
+  | missing        // There's no such container.
+  | loaded         // The container is already on a trip.
+  | unsafe_target  // The target temperature is outside the load's limits.
+  | full           // The yard has no room for another container.

@@ -1,12 +1,18 @@
 // What the yard software can ask for.
 import ./cherries { Load }
+import ./containers { Settings }
+import ./units { Ambient }
 
 pub type ContainerId = Text where is_name(it)
 
 // The client picks a tag for each request, and the reply repeats it.
 pub type Tag = Text where is_name(it)
 
-pub type Request = load(id: ContainerId, load: Load)
+pub type Request =
+  | time
+  | advance(minute: Size)
+  | status(id: ContainerId)
+  | load(id: ContainerId, load: Load, fruit: Ambient, settings: Settings)
 
 fn is_name(text: Str) -> Bool {
   1 <= text.size <= 32 and text.bytes.all(c => c.is_letter() or c.is_digit() or c == '-')

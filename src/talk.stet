@@ -3,10 +3,13 @@ import error
 import net
 import tasks
 import server/rules
+import ./containers { Container }
 import ./protocol
 import ./rejection { Rejection }
+import ./replies
 import ./requests { Request, Tag }
 import ./yard { database }
+import ./yard_clock
 
 // This fits in one packet on any common network. A longer request is dropped.
 pub const max_datagram_size = 1_400
@@ -54,9 +57,22 @@ fn reply_to(tag: Tag, request: Str) -> Text {
 
 fn respond(request: Request) -> Text {
   match request {
-    :load(id, load) => {
-      database.change(rules.no_caller(), (state, _) => state.load(id, load))
-      "container={id}"
+    :time => "now={database.state().now}"
+    :advance(minute) => {
+      yard_clock.advance_to(minute)
+      "now={database.state().now}"
+    }
+    :status(id) => status(id)
+    :load(id, load, fruit, settings) => {
+      var container = Container(load, fruit)
+      container.set(settings)
+      database.change(rules.no_caller(), (state, _) => state.load(id, container))
+      status(id)
     }
   }
+}
+
+fn status(id: requests.ContainerId) -> Text {
+  state = database.state()
+  replies.status(id, state.now, state.container(id))
 }

@@ -8,3 +8,6 @@ pub type Ambient = Celsius where -20 <= it <= 50
 
 // A gas's share of the air, by volume.
 pub type Percent = Decimal(6)
+
+// Requests and replies have two places.
+pub type Hundredths = Decimal(2)
