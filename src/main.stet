@@ -1,4 +1,4 @@
-// reefers --port N [--data DIR]
+// reefers --port N [--data DIR] [--speed N]
 //
 // A UDP server that simulates refrigerated containers of cherries. README.md has the protocol.
 //
@@ -13,20 +13,22 @@ import server/config
 import server/saved_state
 import ./talk
 import ./yard { database }
+import ./yard_clock { Speed }
 
 // Simulates refrigerated containers of cherries.
 data Options is cli.Cli {
-  port: net.Port,   // the UDP port to listen at, on this machine
-  data: cli.File?,  // the folder that holds the yard (data by default)
+  port: net.Port,    // the UDP port to listen at, on this machine
+  data: cli.File?,   // the folder that holds the yard (data by default)
+  speed: Speed = 1,  // simulated minutes for each real one, or 0 to leave time to ADVANCE
 }
 
-fn run_server(port: net.Port) {
+fn run_server(port: net.Port, speed: Speed) {
   _serving = serving.begin()
   socket = net.listen_udp("127.0.0.1", port)
   Console.line("ready")
   was_told_to_stop = tasks.cancel_when(
     () => {
-      talk.serve(socket)
+      tasks.cancel_when(() => talk.serve(socket), () => yard_clock.run(speed))
       tasks.is_canceled()
     },
     () => { _ = Signal.wait_for_term() },
@@ -41,6 +43,6 @@ fn main() {
   options = cli.read<Options>("reefers")
   data: Path = options.data?.path() else "data"
   with saved_state.Store = database.open_in(data) {
-    database.upkeep().run(() => run_server(options.port))
+    database.upkeep().run(() => run_server(options.port, options.speed))
   }
 }

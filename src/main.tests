@@ -1,10 +1,14 @@
 // These tests run the real main on a simulated network, disk and clock.
 import tasks
-import server/scenarios { checkpoint, power_loss, send_sigterm, start, udp_connect_to, write_bytes }
+import server/scenarios {
+  checkpoint, power_loss, send_sigterm, set_disk_fault, start, udp_connect_to, wait, write_bytes,
+}
 
 with scenarios
 
-fn with_server(scenario: fn()) { scenarios.run(main, settings: ["--port", "8090"], scenario) }
+fn with_server(speed: Speed = 0, scenario: fn()) {
+  scenarios.run(main, settings: ["--port", "8090", "--speed", "{speed}"], scenario)
+}
 
 // Sends a datagram and returns the reply, which is empty if there wasn't one.
 fn exchange(client: Str, datagram: [u8]) -> Text {
@@ -47,7 +51,7 @@ test "a datagram that isn't a request gets no reply" {
 }
 
 test "a shutdown is prompt and clean" {
-  with_server(() => {
+  with_server(speed: each(0, 60), () => {
     since = checkpoint()
     send_sigterm()
     expect since.exit_codes() == [0] and checkpoint().at - since.at < 1000
@@ -104,5 +108,30 @@ test "clients that advance the time at once don't overshoot" {
   with_server(() => {
     replies = simulate(only: [], () => tasks.map_index(3, i => ask("ADVANCE 40", "client-{i}")))
     expect replies.all(reply => reply == "OK now=40")
+  })
+}
+
+test "time passes by itself at the chosen speed, but not while the server is down" {
+  with_server(speed: 6, () => {
+    wait(35s)
+    expect ask("TIME") == "OK now=3"
+    send_sigterm()
+    wait(1m)
+    start([])
+    wait(15s)
+    expect ask("TIME") == "OK now=4"
+  })
+}
+
+test "time stands still while the disk is full, and polls are still answered" {
+  with_server(speed: 6, () => {
+    tell("LOAD C1 kg=20000 fruit=9")
+    set_disk_fault(:full)
+    wait(35s)
+    expect ask("ADVANCE 5") == "ERR down"
+    expect fields(ask("STATUS C1"), "now fruit") == "0 9.00"
+    set_disk_fault(:ok)
+    wait(20s)
+    expect fields(ask("STATUS C1"), "now fruit") == "2 8.99"
   })
 }
