@@ -1,4 +1,4 @@
-// One loaded container. Other modules can only change it through these methods.
+// One loaded container.
 must not panic
 
 import bytes { Bytes }
@@ -12,7 +12,11 @@ import ./units { Ambient }
 
 const default_ambient: Ambient = 20
 
-pub type Container { pub readonly climate: Climate, pub readonly targets: Targets = Targets {} }
+pub type Container {
+  pub readonly climate: Climate,
+  pub readonly targets: Targets = Targets {},
+  pub is_plugged_in: Bool = true,
+}
 
 pub Container is Json, Bytes
 
@@ -33,7 +37,7 @@ pub fn Container.activity(self) -> Activity {
   // **Supply air** is never commanded below the fruit's freezing limit.
   claim if result is :running(supply, _) { supply >= @climate.load.freezing_limit }
 
-  controller.hold_targets(@climate, @targets)
+  if @is_plugged_in { controller.hold_targets(@climate, @targets) } else { :sealed }
 }
 
 pub fn Container.after_minute(self) -> Container {

@@ -60,13 +60,13 @@ test "a shutdown is prompt and clean" {
 
 test "a loaded container survives a power failure" {
   with_server(() => {
-    tell("LOAD C1 kg=20000 fruit=9")
+    tell("LOAD C1 seq=1 kg=20000 fruit=9")
     tell("ADVANCE 100")
     before = ask("STATUS C1")
     power_loss()
     start([])
     expect ask("STATUS C1") == before
-    expect ask("LOAD C1 kg=100 fruit=0") == "ERR loaded"
+    expect ask("LOAD C1 seq=2 kg=100 fruit=0") == "ERR loaded"
   })
 }
 
@@ -75,12 +75,12 @@ test "a loaded container survives a power failure" {
 test "a container reports its load, targets, readings and what it's doing" {
   with_server(() => {
     expect ask("STATUS C1") == "ERR missing"
-    expect ask("LOAD C1 kg=20000 fruit=4 ambient=28 target=-0.5") == """
-      OK container=C1 now=0
+    expect ask("LOAD C1 seq=1 kg=20000 fruit=4 ambient=28 target=-0.5") == """
+      OK container=C1 seq=1 now=0
       kg=20000 freezing_limit=-1.50 warm_limit=5.00
       target=-0.50 target_o2=5.00 target_co2=12.00
       fruit=4.00 o2=20.90 co2=0.04 ambient=28.00
-      supply=-1.50 vent=off scrubber=off
+      power=on supply=-1.50 vent=off scrubber=off
       """
   })
 }
@@ -88,8 +88,8 @@ test "a container reports its load, targets, readings and what it's doing" {
 // By hand: 10 kW of cooling, less about 2.3 kW of breathing, takes 3.7 degrees off in ten hours.
 test "as time passes the fruit cools, and the warmer load uses more oxygen" {
   with_server(() => {
-    tell("LOAD cold kg=20000 fruit=1")
-    tell("LOAD warm kg=20000 fruit=20")
+    tell("LOAD cold seq=1 kg=20000 fruit=1")
+    tell("LOAD warm seq=1 kg=20000 fruit=20")
     expect ask("ADVANCE 600") == "OK now=600"
     expect fields(ask("STATUS cold"), "fruit o2 co2") == "0.12 19.16 1.78"
     expect fields(ask("STATUS warm"), "fruit o2 co2") == "16.34 12.85 8.09"
@@ -125,7 +125,7 @@ test "time passes by itself at the chosen speed, but not while the server is dow
 
 test "time stands still while the disk is full, and polls are still answered" {
   with_server(speed: 6, () => {
-    tell("LOAD C1 kg=20000 fruit=9")
+    tell("LOAD C1 seq=1 kg=20000 fruit=9")
     set_disk_fault(:full)
     wait(35s)
     expect ask("ADVANCE 5") == "ERR down"
@@ -133,5 +133,63 @@ test "time stands still while the disk is full, and polls are still answered" {
     set_disk_fault(:ok)
     wait(20s)
     expect fields(ask("STATUS C1"), "now fruit") == "2 8.99"
+  })
+}
+
+// ## Commands
+
+test "targets can be changed, but not to outside the load's limits" {
+  with_server(() => {
+    tell("LOAD C1 seq=1 kg=20000 fruit=0 freezing_limit=-2")
+    expect ask("SET C1 seq=2 target=-2.01 target_co2=3") == "ERR unsafe_target"
+    expect ask("SET C1 seq=2 target=5.01") == "ERR unsafe_target"
+    reply = ask("SET C1 seq=2 target=-2 target_o2=8 ambient=31")
+    expect fields(reply, "target target_o2 target_co2 ambient supply")
+      == "-2.00 8.00 12.00 31.00 -2.00"
+  })
+}
+
+test "an unplugged load warms up, and cools again once it's plugged in" {
+  with_server(() => {
+    tell("LOAD C1 seq=1 kg=20000 fruit=0")
+    expect fields(ask("UNPLUG C1 seq=2"), "power supply vent scrubber") == "off off off off"
+    tell("ADVANCE 600")
+    expect fields(ask("PLUG C1 seq=3"), "power fruit supply") == "on 0.65 -1.50"
+  })
+}
+
+test "a repeated command is confirmed again, and a late or early one is refused" {
+  with_server(() => {
+    expect ask("UNPLUG C1 seq=1") == "ERR missing"
+    for _ in 0..2 { tell("LOAD C1 seq=1 kg=20000 fruit=0") }
+    expect ask("PLUG C1 seq=3") == "ERR out_of_order"
+    tell("UNPLUG C1 seq=2")
+    tell("PLUG C1 seq=3")
+    expect ask("UNPLUG C1 seq=2") == "ERR out_of_order"
+    expect ask("UNPLUG C1 seq=3") == "ERR out_of_order"
+    expect fields(ask("STATUS C1"), "seq power") == "3 on"
+  })
+}
+
+test "when clients send different commands with the same number, only one succeeds" {
+  with_server(() => {
+    tell("LOAD C1 seq=1 kg=20000 fruit=0")
+    replies = simulate(
+      only: [],
+      () => tasks.map_index(3, i => ask("SET C1 seq=2 target={i}", "client-{i}")),
+    )
+    expect replies.count(reply => reply == "ERR out_of_order") == 2
+    expect replies.has(ask("STATUS C1"))
+  })
+}
+
+test "whatever fails, a confirmed command is kept, and any other can be sent again" {
+  with_server(() => {
+    tell("LOAD C1 seq=1 kg=20000 fruit=0")
+    reply = simulate(() => ask("UNPLUG C1 seq=2"))
+
+    found = fields(ask("STATUS C1", "later"), "seq power")
+    expect found == "2 off" or (found == "1 on" and not reply.starts_with("OK"))
+    expect fields(ask("UNPLUG C1 seq=2", "later"), "seq power") == "2 off"
   })
 }

@@ -3,7 +3,7 @@ import ./cherries { FreezingLimit, Kilograms, Load, WarmLimit }
 import ./containers { Settings }
 import ./controller { TargetCarbonDioxide, TargetOxygen, TargetTemperature }
 import ./rejection { Rejection }
-import ./requests { ContainerId, Request, Tag }
+import ./requests { Command, ContainerId, Order, Request, Tag }
 import ./units { Ambient, Celsius, Hundredths, Percent }
 
 // Splits "#tag request" in two. Returns none for any other datagram, which gets no reply. Replies
@@ -20,17 +20,36 @@ pub fn parse(text: Str) -> Request {
     ["TIME"] => :time
     ["ADVANCE", minute] => :advance(in_range(Size.of(parse_whole(minute))))
     ["STATUS", id] => :status(parse_id(id))
-    ["LOAD", id, ..] => {
-      var fields = Fields.parse(words[2..])
+    ["LOAD", id, ..] => parse_order(id, words[2..], fields => {
       load = parse_load(edit fields)
       fruit = fields.decimal<Celsius>("fruit") else fail Rejection.syntax
-      settings = parse_settings(edit fields)
-      fields.finish()
-      :load(parse_id(id), load, in_range(Ambient.of(fruit)), settings)
-    }
-    ["TIME" | "ADVANCE" | "STATUS" | "LOAD", ..] => fail Rejection.syntax
+      :load(load, in_range(Ambient.of(fruit)), parse_settings(edit fields))
+    })
+    ["SET", id, ..] => parse_order(id, words[2..], fields => :set(parse_settings(edit fields)))
+    ["UNPLUG", id, ..] => parse_order(id, words[2..], _ => :unplug)
+    ["PLUG", id, ..] => parse_order(id, words[2..], _ => :plug)
+    [verb, ..] if is_verb(verb) => fail Rejection.syntax
     else => fail Rejection.unknown
   }
+}
+
+fn is_verb(word: Str) -> Bool {
+  word is "TIME" | "ADVANCE" | "STATUS" | "LOAD" | "SET" | "UNPLUG" | "PLUG"
+}
+
+fn parse_order(
+  id: Str,
+  words: [Str],
+  parse_command: fn(edit Fields) -> Command fails Rejection,
+) -> Request {
+  var fields = Fields.parse(words)
+  order = Order {
+    sequence: in_range(Size.of(fields.whole("seq"))),
+    command: parse_command(edit fields),
+  }
+
+  fields.finish()
+  :order(parse_id(id), order)
 }
 
 fn parse_id(word: Str) -> ContainerId { ContainerId.of(word) else fail Rejection.syntax }

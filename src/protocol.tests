@@ -1,15 +1,18 @@
-expect parse("LOAD C1 warm_limit=4 kg=900 fruit=3 freezing_limit=-2.25 target_o2=7.5")
-  == :load("C1", Load { kilograms: 900, freezing_limit: -2.25, warm_limit: 4 }, 3, Settings {
-    oxygen: 7.5,
-  })
+test "fields may come in any order, and those with defaults may be left out" {
+  load = Load { kilograms: 900, freezing_limit: -2.25, warm_limit: 4 }
+  expect parse("LOAD C1 warm_limit=4 kg=900 fruit=3 seq=1 freezing_limit=-2.25 target_o2=7.5")
+    == :order("C1", Order { sequence: 1, command: :load(load, 3, Settings { oxygen: 7.5 }) })
+}
 
+expect parse("PLUG C1") fails :syntax
+expect parse("PLUG C1 seq=2 target=1") fails :syntax
 expect parse("ADVANCE -1") fails :range
 expect parse("STATUS") fails :syntax
 expect parse("STATUS a=b") fails :syntax
 
 test "a field that's missing, repeated, unexpected or malformed is refused" {
   fields = each("", "kg", "kg=", "kg=1 kg=1", "kg=1.5", "kg=1 freezing=-1", "kg=1 warm_limit=1.234")
-  expect parse("LOAD C1 fruit=0 {fields}") fails :syntax
+  expect parse("LOAD C1 seq=1 fruit=0 {fields}") fails :syntax
 }
 
 test "a number that's out of range is refused" {
@@ -22,11 +25,11 @@ test "a number that's out of range is refused" {
     "kg=1 target_co2=15.01",
     "kg=1 ambient=51",
   )
-  expect parse("LOAD C1 fruit=0 {fields}") fails :range
+  expect parse("LOAD C1 seq=1 fruit=0 {fields}") fails :range
 }
 
 test "no datagram makes the parser panic" (datagram: List<u8>, text: Text) {
   _ = split_tag(datagram)
   _ = parse(text) catch _ {}
-  _ = parse("LOAD C1 kg=1 warm_limit={text}") catch _ {}
+  _ = parse("LOAD C1 seq=1 kg=1 warm_limit={text}") catch _ {}
 }

@@ -1,11 +1,12 @@
 // Words the replies. README.md explains their fields.
 import ./containers { Container }
 import ./physics { Activity, Climate }
-import ./requests { ContainerId }
 import ./units { Hundredths }
+import ./yard { Report }
 
-pub fn status(id: ContainerId, now: Int, container: Container) -> Text {
-  "container={id} now={now}\n{container_lines(container)}"
+pub fn status(report: Report) -> Text {
+  heading = "container={report.id} seq={report.sequence} now={report.now}"
+  "{heading}\n{container_lines(report.container)}"
 }
 
 fn container_lines(container: Container) -> Text {
@@ -15,7 +16,7 @@ fn container_lines(container: Container) -> Text {
     kg={load.kilograms} freezing_limit={shown(load.freezing_limit)} warm_limit={shown(load.warm_limit)}
     target={shown(targets.temperature)} target_o2={shown(targets.oxygen)} target_co2={shown(targets.carbon_dioxide)}
     fruit={shown(fruit)} o2={shown(air.oxygen)} co2={shown(air.carbon_dioxide)} ambient={shown(ambient)}
-    {activity_fields(container.activity())}
+    power={on_or_off(container.is_plugged_in)} {activity_fields(container.activity())}
     """
 }
 

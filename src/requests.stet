@@ -12,7 +12,16 @@ pub type Request =
   | time
   | advance(minute: Size)
   | status(id: ContainerId)
-  | load(id: ContainerId, load: Load, fruit: Ambient, settings: Settings)
+  | order(id: ContainerId, order: Order)
+
+pub type Command =
+  | load(load: Load, fruit: Ambient, settings: Settings)
+  | set(settings: Settings)
+  | unplug
+  | plug
+
+// The network can repeat and reorder datagrams, so each container's commands are numbered from 1.
+pub data Order { sequence: Size, command: Command }
 
 fn is_name(text: Str) -> Bool {
   1 <= text.size <= 32 and text.bytes.all(c => c.is_letter() or c.is_digit() or c == '-')

@@ -3,7 +3,6 @@ import error
 import net
 import tasks
 import server/rules
-import ./containers { Container }
 import ./protocol
 import ./rejection { Rejection }
 import ./replies
@@ -62,17 +61,14 @@ fn respond(request: Request) -> Text {
       yard_clock.advance_to(minute)
       "now={database.state().now}"
     }
-    :status(id) => status(id)
-    :load(id, load, fruit, settings) => {
-      var container = Container(load, fruit)
-      container.set(settings)
-      database.change(rules.no_caller(), (state, _) => state.load(id, container))
-      status(id)
+    :status(id) => replies.status(database.state().report(id))
+    :order(id, order) => {
+      report = database.change(rules.no_caller(), (state, _) => {
+        state.carry_out(id, order)
+        state.report(id)
+      })
+
+      replies.status(report)
     }
   }
-}
-
-fn status(id: requests.ContainerId) -> Text {
-  state = database.state()
-  replies.status(id, state.now, state.container(id))
 }
