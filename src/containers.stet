@@ -3,7 +3,7 @@ must not panic
 
 import bytes { Bytes }
 import json { Json }
-import ./air { outside_air }
+import ./air { Air, outside_air }
 import ./cherries { Load }
 import ./controller { TargetCarbonDioxide, TargetOxygen, Targets, TargetTemperature }
 import ./physics { Activity, Climate }
@@ -12,11 +12,21 @@ import ./units { Ambient }
 
 const default_ambient: Ambient = 20
 
+pub type Door =
+  | locked
+  | airing  // It has been asked to open, and stays locked until the air is fit to breathe.
+  | open
+
 pub type Container {
   pub readonly climate: Climate,
   pub readonly targets: Targets = Targets {},
+  pub readonly door: Door = :locked,
   pub is_plugged_in: Bool = true,
 }
+  // **The door** is only ever open on air that's fit to breathe.
+  claim if @door is :open {
+    @climate.air.oxygen >= 19.5 and @climate.air.carbon_dioxide <= 0.5
+  }
 
 pub Container is Json, Bytes
 
@@ -37,11 +47,37 @@ pub fn Container.activity(self) -> Activity {
   // **Supply air** is never commanded below the fruit's freezing limit.
   claim if result is :running(supply, _) { supply >= @climate.load.freezing_limit }
 
-  if @is_plugged_in { controller.hold_targets(@climate, @targets) } else { :sealed }
+  match @door {
+    :open => :door_open
+    :locked | :airing if not @is_plugged_in => :sealed
+    :locked => controller.hold_targets(@climate, @targets)
+    :airing => controller.air_out(@climate, @targets)
+  }
 }
 
 pub fn Container.after_minute(self) -> Container {
-  Container { ..self, climate: @climate.after_minute(@activity()) }
+  // Only a freezing yard can take the fruit below its limit. The unit never does.
+  spec limit = @climate.load.freezing_limit
+  claim if @climate.fruit >= limit and @climate.ambient >= limit { result.climate.fruit >= limit }
+
+  // The door never opens unless it was asked to.
+  claim if @door is :locked { result.door is :locked }
+
+  climate = @climate.after_minute(@activity())
+  Container {
+    ..self,
+    climate,
+    door: if @door is :airing { door_on_request(climate.air) } else { @door },
+  }
+}
+
+pub fn Container.ask_to_open(edit self) { @door = door_on_request(@climate.air) }
+
+// This also withdraws a request to open.
+pub fn Container.close(edit self) { @door = :locked }
+
+fn door_on_request(inside: Air) -> Door {
+  if inside.is_breathable() { :open } else { :airing }
 }
 
 pub fn Container.set(edit self, settings: Settings) {

@@ -40,6 +40,11 @@ pub fn hold_targets(climate: Climate, targets: Targets) -> Activity {
   run(climate, targets, choose_treatment(climate, targets))
 }
 
+// Flushes the container with fresh air so that its door can open, and keeps cooling meanwhile.
+pub fn air_out(climate: Climate, targets: Targets) -> Activity {
+  run(climate, targets, Treatment { vents: true, scrubs: false })
+}
+
 fn run(climate: Climate, targets: Targets, treatment: Treatment) -> Activity {
   :running(choose_supply(climate, targets.temperature, treatment), treatment)
 }

@@ -80,7 +80,7 @@ test "a container reports its load, targets, readings and what it's doing" {
       kg=20000 freezing_limit=-1.50 warm_limit=5.00
       target=-0.50 target_o2=5.00 target_co2=12.00
       fruit=4.00 o2=20.90 co2=0.04 ambient=28.00
-      power=on supply=-1.50 vent=off scrubber=off
+      door=locked power=on supply=-1.50 vent=off scrubber=off
       """
   })
 }
@@ -191,5 +191,20 @@ test "whatever fails, a confirmed command is kept, and any other can be sent aga
     found = fields(ask("STATUS C1", "later"), "seq power")
     expect found == "2 off" or (found == "1 on" and not reply.starts_with("OK"))
     expect fields(ask("UNPLUG C1 seq=2", "later"), "seq power") == "2 off"
+  })
+}
+
+// ## The door
+
+test "a stale container is aired out before its door opens" {
+  with_server(() => {
+    tell("LOAD C1 seq=1 kg=20000 fruit=0")
+    tell("ADVANCE 600")
+    expect fields(ask("OPEN C1 seq=2"), "door vent") == "airing on"
+    tell("ADVANCE 615")
+    expect fields(ask("STATUS C1"), "door") == "airing"
+    tell("ADVANCE 630")
+    expect fields(ask("STATUS C1"), "door supply vent") == "open off off"
+    expect fields(ask("CLOSE C1 seq=3"), "door") == "locked"
   })
 }

@@ -28,13 +28,15 @@ pub fn parse(text: Str) -> Request {
     ["SET", id, ..] => parse_order(id, words[2..], fields => :set(parse_settings(edit fields)))
     ["UNPLUG", id, ..] => parse_order(id, words[2..], _ => :unplug)
     ["PLUG", id, ..] => parse_order(id, words[2..], _ => :plug)
+    ["OPEN", id, ..] => parse_order(id, words[2..], _ => :open)
+    ["CLOSE", id, ..] => parse_order(id, words[2..], _ => :close)
     [verb, ..] if is_verb(verb) => fail Rejection.syntax
     else => fail Rejection.unknown
   }
 }
 
 fn is_verb(word: Str) -> Bool {
-  word is "TIME" | "ADVANCE" | "STATUS" | "LOAD" | "SET" | "UNPLUG" | "PLUG"
+  word is "TIME" | "ADVANCE" | "STATUS" | "LOAD" | "SET" | "UNPLUG" | "PLUG" | "OPEN" | "CLOSE"
 }
 
 fn parse_order(

@@ -16,7 +16,7 @@ fn container_lines(container: Container) -> Text {
     kg={load.kilograms} freezing_limit={shown(load.freezing_limit)} warm_limit={shown(load.warm_limit)}
     target={shown(targets.temperature)} target_o2={shown(targets.oxygen)} target_co2={shown(targets.carbon_dioxide)}
     fruit={shown(fruit)} o2={shown(air.oxygen)} co2={shown(air.carbon_dioxide)} ambient={shown(ambient)}
-    power={on_or_off(container.is_plugged_in)} {activity_fields(container.activity())}
+    door={container.door.name} power={on_or_off(container.is_plugged_in)} {activity_fields(container.activity())}
     """
 }
 

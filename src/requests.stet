@@ -19,6 +19,8 @@ pub type Command =
   | set(settings: Settings)
   | unplug
   | plug
+  | open
+  | close
 
 // The network can repeat and reorder datagrams, so each container's commands are numbered from 1.
 pub data Order { sequence: Size, command: Command }

@@ -53,6 +53,8 @@ fn Yard.apply(edit self, id: ContainerId, command: Command) {
     :set(settings) => @edit_container(id, container => container.set(settings))
     :unplug => @edit_container(id, container => { container.is_plugged_in = false })
     :plug => @edit_container(id, container => { container.is_plugged_in = true })
+    :open => @edit_container(id, container => container.ask_to_open())
+    :close => @edit_container(id, container => container.close())
   }
 }
 
