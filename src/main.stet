@@ -11,6 +11,7 @@ import system
 import tasks
 import server/config
 import server/saved_state
+import server/saved_state_disk
 import ./talk
 import ./yard { database }
 import ./yard_clock { Speed }
@@ -42,7 +43,7 @@ fn main() {
   system.private_file_modes()
   options = cli.read<Options>("reefers")
   data: Path = options.data?.path() else "data"
-  with saved_state.Store = database.open_in(data) {
+  with saved_state.Store = saved_state_disk.open_in(database, data) {
     database.upkeep().run(() => run_server(options.port, options.speed))
   }
 }

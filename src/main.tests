@@ -76,7 +76,7 @@ test "a container reports its load, targets, readings and what it's doing" {
   with_server(() => {
     expect ask("STATUS C1") == "ERR missing"
     expect ask("LOAD C1 seq=1 kg=20000 fruit=4 ambient=28 target=-0.5") == """
-      OK container=C1 seq=1 now=0
+      OK container=C1 trip=1 entries=0 seq=1 now=0
       kg=20000 freezing_limit=-1.50 warm_limit=5.00
       target=-0.50 target_o2=5.00 target_co2=12.00
       fruit=4.00 o2=20.90 co2=0.04 ambient=28.00
@@ -206,5 +206,53 @@ test "a stale container is aired out before its door opens" {
     tell("ADVANCE 630")
     expect fields(ask("STATUS C1"), "door supply vent") == "open off off"
     expect fields(ask("CLOSE C1 seq=3"), "door") == "locked"
+  })
+}
+
+// ## The trip log
+
+// Returns the named fields of each log entry in a reply.
+fn entries(reply: Str, names: Str) -> List<Text> {
+  reply.lines().filter(line => line.starts_with("entry=")).map(line => fields(line, names))
+}
+
+test "the log has an entry for each interval since loading, plugged in or not" {
+  with_server(() => {
+    tell("ADVANCE 7")
+    tell("LOAD C1 seq=1 kg=20000 fruit=9")
+    for request in ["ADVANCE 27", "UNPLUG C1 seq=2", "ADVANCE 55", "PLUG C1 seq=3", "ADVANCE 81"] {
+      tell(request)
+    }
+
+    expect entries(ask("LOG C1 trip=1 after=0"), "entry end minutes unplugged min_supply")
+      == ["1 22 15 0 -1.50", "2 37 15 10 -1.50", "3 52 15 15 off", "4 67 15 3 -1.50"]
+  })
+}
+
+test "a status ends with the last hour's entries, and the whole log comes in pages" {
+  with_server(() => {
+    for request in ["LOAD C1 seq=1 kg=1 fruit=9", "LOAD C10 seq=1 kg=1 fruit=9", "ADVANCE 150"] {
+      tell(request)
+    }
+
+    expect entries(ask("STATUS C1"), "entry") == ["7", "8", "9", "10"]
+    expect entries(ask("LOG C1 trip=1 after=0"), "entry").join(" ") == "1 2 3 4 5 6 7 8"
+    expect entries(ask("LOG C1 trip=1 after=8"), "entry") == ["9", "10"]
+    expect ask("LOG C1 trip=1 after=10") == "OK container=C1 trip=1 entries=10"
+    expect ask("LOG C1 trip=2 after=0") == "ERR missing"
+  })
+}
+
+test "whatever fails while time passes, no entry is lost or repeated" {
+  with_server(() => {
+    for request in ["LOAD C1 seq=1 kg=20000 fruit=9", "ADVANCE 5", "UNPLUG C1 seq=2"] {
+      tell(request)
+    }
+
+    _ = simulate(() => ask("ADVANCE 35"))
+
+    expect ask("ADVANCE 45", "later") == "OK now=45"
+    expect entries(ask("LOG C1 trip=1 after=0", "later"), "entry end unplugged")
+      == ["1 15 10", "2 30 15", "3 45 15"]
   })
 }

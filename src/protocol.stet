@@ -18,8 +18,9 @@ pub fn parse(text: Str) -> Request {
   words = text.words().list()
   match words[..] {
     ["TIME"] => :time
-    ["ADVANCE", minute] => :advance(in_range(Size.of(parse_whole(minute))))
+    ["ADVANCE", minute] => :advance(parse_whole(minute))
     ["STATUS", id] => :status(parse_id(id))
+    ["LOG", id, ..] => parse_log(id, words[2..])
     ["LOAD", id, ..] => parse_order(id, words[2..], fields => {
       load = parse_load(edit fields)
       fruit = fields.decimal<Celsius>("fruit") else fail Rejection.syntax
@@ -36,7 +37,16 @@ pub fn parse(text: Str) -> Request {
 }
 
 fn is_verb(word: Str) -> Bool {
-  word is "TIME" | "ADVANCE" | "STATUS" | "LOAD" | "SET" | "UNPLUG" | "PLUG" | "OPEN" | "CLOSE"
+  word is "TIME" | "ADVANCE" | "STATUS" | "LOG" | "LOAD" | "SET" | "UNPLUG" | "PLUG" | "OPEN"
+    | "CLOSE"
+}
+
+fn parse_log(id: Str, words: [Str]) -> Request {
+  var fields = Fields.parse(words)
+  trip = fields.whole("trip")
+  after = fields.whole("after")
+  fields.finish()
+  :log(parse_id(id), trip, after)
 }
 
 fn parse_order(
@@ -45,10 +55,7 @@ fn parse_order(
   parse_command: fn(edit Fields) -> Command fails Rejection,
 ) -> Request {
   var fields = Fields.parse(words)
-  order = Order {
-    sequence: in_range(Size.of(fields.whole("seq"))),
-    command: parse_command(edit fields),
-  }
+  order = Order { sequence: fields.whole("seq"), command: parse_command(edit fields) }
 
   fields.finish()
   :order(parse_id(id), order)
@@ -56,7 +63,7 @@ fn parse_order(
 
 fn parse_id(word: Str) -> ContainerId { ContainerId.of(word) else fail Rejection.syntax }
 
-fn parse_whole(word: Str) -> Int { word.to_int() else fail Rejection.syntax }
+fn parse_whole(word: Str) -> Size { in_range(Size.of(word.to_int() else fail Rejection.syntax)) }
 
 fn parse_load(edit fields: Fields) -> Load {
   var load = Load { kilograms: in_range(Kilograms.of(fields.whole("kg"))) }
@@ -98,7 +105,7 @@ fn Fields.parse(words: [Str]) -> Fields {
 }
 
 // Reads a whole number that the request has to have.
-fn Fields.whole(edit self, name: Str) -> Int {
+fn Fields.whole(edit self, name: Str) -> Size {
   parse_whole(@unread.swap_remove(name) else fail Rejection.syntax)
 }
 

@@ -1,21 +1,45 @@
 // Words the replies. README.md explains their fields.
+import ./air { Air }
 import ./containers { Container }
 import ./physics { Activity, Climate }
-import ./units { Hundredths }
-import ./yard { Report }
+import ./reports { LogPage, Status }
+import ./trips { Entry }
+import ./units { Celsius, Hundredths }
 
-pub fn status(report: Report) -> Text {
-  heading = "container={report.id} seq={report.sequence} now={report.now}"
-  "{heading}\n{container_lines(report.container)}"
+pub fn status(report: Status) -> Text {
+  heading = "{log_heading(report.log)} seq={report.sequence} now={report.now}"
+  ([heading, container_lines(report.container)] + entry_lines(report.log)).join("\n")
+}
+
+pub fn log_page(page: LogPage) -> Text { ([log_heading(page)] + entry_lines(page)).join("\n") }
+
+fn log_heading(page: LogPage) -> Text {
+  "container={page.id} trip={page.trip} entries={page.entry_count}"
+}
+
+fn entry_lines(page: LogPage) -> List<Text> {
+  page.entries.map(((number, entry)) => entry_line(number, entry))
+}
+
+fn entry_line(number: Int, entry: Entry) -> Text {
+  tally = entry.tally
+  "entry={number} end={entry.end} minutes={tally.minutes} {readings(entry.fruit, entry.air)}"
+    + " min_supply={tally.coldest_supply.map(supply => shown(supply)) else "off"}"
+    + " unplugged={tally.unplugged} vented={tally.vented} scrubbed={tally.scrubbed}"
+    + " open={tally.open}"
+}
+
+fn readings(fruit: Celsius, inside: Air) -> Text {
+  "fruit={shown(fruit)} o2={shown(inside.oxygen)} co2={shown(inside.carbon_dioxide)}"
 }
 
 fn container_lines(container: Container) -> Text {
-  Climate { load, ambient, fruit, air } = container.climate
+  Climate { load, ambient, fruit, air: inside } = container.climate
   targets = container.targets
   """
     kg={load.kilograms} freezing_limit={shown(load.freezing_limit)} warm_limit={shown(load.warm_limit)}
     target={shown(targets.temperature)} target_o2={shown(targets.oxygen)} target_co2={shown(targets.carbon_dioxide)}
-    fruit={shown(fruit)} o2={shown(air.oxygen)} co2={shown(air.carbon_dioxide)} ambient={shown(ambient)}
+    {readings(fruit, inside)} ambient={shown(ambient)}
     door={container.door.name} power={on_or_off(container.is_plugged_in)} {activity_fields(container.activity())}
     """
 }

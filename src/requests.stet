@@ -12,6 +12,7 @@ pub type Request =
   | time
   | advance(minute: Size)
   | status(id: ContainerId)
+  | log(id: ContainerId, trip: Size, after: Size)
   | order(id: ContainerId, order: Order)
 
 pub type Command =

@@ -3,9 +3,11 @@ import error
 import net
 import tasks
 import server/rules
+import server/store
 import ./protocol
 import ./rejection { Rejection }
 import ./replies
+import ./reports
 import ./requests { Request, Tag }
 import ./yard { database }
 import ./yard_clock
@@ -61,11 +63,15 @@ fn respond(request: Request) -> Text {
       yard_clock.advance_to(minute)
       "now={database.state().now}"
     }
-    :status(id) => replies.status(database.state().report(id))
+    :status(id) =>
+      replies.status(store.read_state(database.state(), state => reports.status(state, id)))
+    :log(id, trip, after) => replies.log_page(
+      store.read_state(database.state(), state => reports.log_page(state, id, trip, after))
+    )
     :order(id, order) => {
       report = database.change(rules.no_caller(), (state, _) => {
         state.carry_out(id, order)
-        state.report(id)
+        reports.status(state, id)
       })
 
       replies.status(report)

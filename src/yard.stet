@@ -4,14 +4,22 @@ import server/store
 import ./containers { Container }
 import ./rejection { Rejection }
 import ./requests { Command, ContainerId, Order }
+import ./trips { Entry, interval_minutes, Trip }
 
 // Every simulated minute rewrites all of the loaded containers in one change.
 const max_loaded = 2_000
 
+// What's remembered of every container that has ever been loaded.
+pub data History { last_order: Order, trip_count: Size }
+
+// A container, the number of one of its trips, and the number of an entry, which counts from 1.
+pub type EntryKey = (ContainerId, Int, Int)
+
 pub type Yard {
   pub readonly now: Size = 0,  // Simulated minutes since the yard was created.
-  containers: store.Table<ContainerId, Container> = store.Table(max_rows: max_loaded),
-  last_orders: store.Table<ContainerId, Order> = store.Table(),
+  pub readonly trips: store.Table<ContainerId, Trip> = store.Table(max_rows: max_loaded),
+  pub readonly histories: store.Table<ContainerId, History, store.OnDisk> = store.Table(),
+  pub readonly log: store.Table<EntryKey, Entry, store.OnDisk> = store.Table(),
 }
 
 pub Yard is store.Tables
@@ -19,36 +27,29 @@ pub Yard is store.Tables
 pub const database = saved_state.Database<Yard>.new()
 
 pub Yard is saved_state.Stored {
-  fn rules(_before: Yard, _after: Yard, edit _tx: saved_state.Tx) {}
-}
-
-// ## Reports
-
-pub data Report { id: ContainerId, now: Size, sequence: Size, container: Container }
-
-pub fn Yard.report(self, id: ContainerId) -> Report {
-  last_order = @last_orders.get(id) else fail Rejection.missing
-  container = @containers.get(id) else fail Rejection.missing
-  Report { id, now: @now, sequence: last_order.sequence, container }
+  // This runs after every change, and nothing is saved if a rule is broken.
+  fn rules(before: Yard, after: Yard, edit tx: saved_state.Tx) {
+    entries_are_fixed = after.log.all_old_rows(before.log, _ => false)
+    tx.guard_rule("a log entry is never changed or removed", entries_are_fixed)
+  }
 }
 
 // ## Commands
 
 // Carries out the container's next order. A repeat of its last one succeeds and does nothing.
 pub fn Yard.carry_out(edit self, id: ContainerId, order: Order) {
-  last_order = @last_orders.get(id)
-  if last_order == order { return }
-  if order.sequence != (last_order?.sequence else 0) + 1 { fail Rejection.out_of_order }
-  @apply(id, order.command)
-  @last_orders.put(id, order)
-}
+  history = @histories.get(id)
+  if history?.last_order == order { return }
+  last_sequence = history?.last_order.sequence else 0
+  if order.sequence != last_sequence + 1 { fail Rejection.out_of_order }
 
-fn Yard.apply(edit self, id: ContainerId, command: Command) {
-  match command {
+  var trip_count = history?.trip_count else 0
+  match order.command {
     :load(load, fruit, settings) => {
       var container = Container(load, fruit)
       container.set(settings)
-      @load(id, container)
+      trip_count += 1
+      @start_trip(id, Trip(trip_count, @now, container))
     }
     :set(settings) => @edit_container(id, container => container.set(settings))
     :unplug => @edit_container(id, container => { container.is_plugged_in = false })
@@ -56,26 +57,40 @@ fn Yard.apply(edit self, id: ContainerId, command: Command) {
     :open => @edit_container(id, container => container.ask_to_open())
     :close => @edit_container(id, container => container.close())
   }
+
+  @histories.put(id, History { last_order: order, trip_count })
 }
 
 fn Yard.edit_container(edit self, id: ContainerId, make_edit: fn(edit Container) fails Rejection) {
-  if not @containers.update(id, container => make_edit(edit container)) { fail Rejection.missing }
+  if not @trips.update(id, trip => make_edit(edit trip.container)) { fail Rejection.missing }
 }
 
-fn Yard.load(edit self, id: ContainerId, container: Container) {
-  if @containers.has(id) { fail Rejection.loaded }
-  if @containers.size() >= max_loaded { fail Rejection.full }
-  @containers.insert(id, container)
+fn Yard.start_trip(edit self, id: ContainerId, trip: Trip) {
+  if @trips.has(id) { fail Rejection.loaded }
+  if @trips.size() >= max_loaded { fail Rejection.full }
+  @trips.insert(id, trip)
 }
 
 // ## Time
 
 pub fn Yard.advance(edit self, minutes: Size) {
-  for id in @containers.all().keys() {
-    _ = @containers.update(id, container => {
-      for _ in 0..minutes { container = container.after_minute() }
-    })
+  for _ in 0..minutes { @pass_minute() }
+}
+
+fn Yard.pass_minute(edit self) {
+  @now += 1
+  for id in @trips.all().keys() { @run_trip(id) }
+}
+
+// Takes a trip through the minute that has just passed.
+fn Yard.run_trip(edit self, id: ContainerId) {
+  var trip = @trips.get(id) else panic("the container is on a trip")
+  if trip.pass_minute(@now) is some(entry) {
+    @log.insert((id, trip.number, @entry_count(trip)), entry)
   }
 
-  @now += minutes
+  @trips.put(id, trip)
 }
+
+// The number of whole intervals since the trip started.
+pub fn Yard.entry_count(self, trip: Trip) -> Int { (@now - trip.start) / interval_minutes }

@@ -1,0 +1,72 @@
+// A container's trip, and the log entry that sums up each interval of it.
+must not panic
+
+import bytes { Bytes }
+import json { Json }
+import ./air { Air }
+import ./cherries { FruitTemperature }
+import ./containers { Container }
+import ./physics { Supply }
+
+pub const interval_minutes = 15
+
+pub type Minutes = Int where 0 <= it <= interval_minutes
+
+// How the minutes of one interval were spent.
+pub data Tally {
+  minutes: Minutes = 0,
+  unplugged: Minutes = 0,
+  vented: Minutes = 0,
+  scrubbed: Minutes = 0,
+  open: Minutes = 0,
+  coldest_supply: Supply? = none,  // This is none if the unit never ran.
+} where unplugged <= minutes and vented <= minutes and scrubbed <= minutes and open <= minutes
+
+// `end` is the yard's time when the interval ended, which is when the readings were taken.
+pub data Entry { end: Size, tally: Tally, fruit: FruitTemperature, air: Air }
+
+pub type Trip {
+  pub readonly number: Size,  // A container's trips are numbered from 1.
+  pub readonly start: Size,
+  pub container: Container,
+  pub readonly tally: Tally = Tally {},  // The interval that isn't in the log yet.
+} where tally.minutes < interval_minutes
+
+pub Trip is Json, Bytes
+
+pub fn Trip.new(number: Size, start: Size, container: Container) -> Trip {
+  Trip { number, start, container }
+}
+
+// Runs the minute that ends at `now`, and returns an entry if that completes an interval.
+pub fn Trip.pass_minute(edit self, now: Size) -> Entry? {
+  tally = @tally.with_minute_of(@container)
+  @container = @container.after_minute()
+  if tally.minutes < interval_minutes {
+    @tally = tally
+    return none
+  }
+
+  @tally = Tally {}
+  @entry(now, tally)
+}
+
+fn Trip.entry(self, end: Size, tally: Tally) -> Entry {
+  Entry { end, tally, fruit: @container.climate.fruit, air: @container.climate.air }
+}
+
+fn Tally.with_minute_of(self, container: Container) -> Tally {
+  require @minutes < interval_minutes
+
+  activity = container.activity()
+  var tally = Tally { ..self, minutes: @minutes + 1 }
+  if not container.is_plugged_in { tally.unplugged += 1 }
+  if activity.vents() { tally.vented += 1 }
+  if activity.scrubs() { tally.scrubbed += 1 }
+  if activity is :door_open { tally.open += 1 }
+  if activity is :running(supply, _) {
+    tally.coldest_supply = min(supply, @coldest_supply else supply)
+  }
+
+  tally
+}
