@@ -160,7 +160,7 @@ test "an unplugged load warms up, and cools again once it's plugged in" {
 
 test "a repeated command is confirmed again, and a late or early one is refused" {
   with_server(() => {
-    expect ask("UNPLUG C1 seq=1") == "ERR missing"
+    expect ask("UNPLUG C1 seq=1") == "ERR empty"
     for _ in 0..2 { tell("LOAD C1 seq=1 kg=20000 fruit=0") }
     expect ask("PLUG C1 seq=3") == "ERR out_of_order"
     tell("UNPLUG C1 seq=2")
@@ -254,5 +254,21 @@ test "whatever fails while time passes, no entry is lost or repeated" {
     expect ask("ADVANCE 45", "later") == "OK now=45"
     expect entries(ask("LOG C1 trip=1 after=0", "later"), "entry end unplugged")
       == ["1 15 10", "2 30 15", "3 45 15"]
+  })
+}
+
+test "an ended trip keeps its log, down to its last few minutes" {
+  with_server(() => {
+    for request in ["LOAD C1 seq=1 kg=20000 fruit=9", "ADVANCE 20"] { tell(request) }
+    for _ in 0..2 {
+      expect fields(ask("END C1 seq=2"), "trip entries ended") == "1 2 yes"
+    }
+
+    expect ask("PLUG C1 seq=3") == "ERR empty"
+    expect ask("LOAD C1 seq=1 kg=20000 fruit=9") == "ERR out_of_order"
+
+    for request in ["LOAD C1 seq=3 kg=500 fruit=2", "ADVANCE 35", "END C1 seq=4"] { tell(request) }
+    expect entries(ask("LOG C1 trip=1 after=0"), "entry end minutes") == ["1 15 15", "2 20 5"]
+    expect entries(ask("LOG C1 trip=2 after=0"), "entry end minutes") == ["1 35 15"]
   })
 }

@@ -31,6 +31,7 @@ pub fn parse(text: Str) -> Request {
     ["PLUG", id, ..] => parse_order(id, words[2..], _ => :plug)
     ["OPEN", id, ..] => parse_order(id, words[2..], _ => :open)
     ["CLOSE", id, ..] => parse_order(id, words[2..], _ => :close)
+    ["END", id, ..] => parse_order(id, words[2..], _ => :end)
     [verb, ..] if is_verb(verb) => fail Rejection.syntax
     else => fail Rejection.unknown
   }
@@ -38,7 +39,7 @@ pub fn parse(text: Str) -> Request {
 
 fn is_verb(word: Str) -> Bool {
   word is "TIME" | "ADVANCE" | "STATUS" | "LOG" | "LOAD" | "SET" | "UNPLUG" | "PLUG" | "OPEN"
-    | "CLOSE"
+    | "CLOSE" | "END"
 }
 
 fn parse_log(id: Str, words: [Str]) -> Request {

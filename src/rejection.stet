@@ -6,5 +6,6 @@ pub type Rejection =
   | missing        // There's no such container or trip.
   | out_of_order   // The command is neither the container's next, nor a repeat of its last.
   | loaded         // The container is already on a trip.
+  | empty          // The container isn't on a trip.
   | unsafe_target  // The target temperature is outside the load's limits.
   | full           // The yard has no room for another container.

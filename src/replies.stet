@@ -8,7 +8,8 @@ import ./units { Celsius, Hundredths }
 
 pub fn status(report: Status) -> Text {
   heading = "{log_heading(report.log)} seq={report.sequence} now={report.now}"
-  ([heading, container_lines(report.container)] + entry_lines(report.log)).join("\n")
+  body = report.container.map(container => container_lines(container)) else "ended=yes"
+  ([heading, body] + entry_lines(report.log)).join("\n")
 }
 
 pub fn log_page(page: LogPage) -> Text { ([log_heading(page)] + entry_lines(page)).join("\n") }

@@ -12,28 +12,32 @@ pub const entries_per_page = 8
 // `entry_count` is for the whole trip, and each of `entries` comes with its number.
 pub data LogPage { id: ContainerId, trip: Size, entry_count: Int, entries: List<(Int, Entry)> }
 
-pub data Status { now: Size, sequence: Size, container: Container, log: LogPage }
+// `container` is none once its trip has ended.
+pub data Status { now: Size, sequence: Size, container: Container?, log: LogPage }
 
 pub fn status(state: Yard, id: ContainerId) -> Status {
   history = state.histories.get(id) else fail Rejection.missing
-  trip = state.trips.get(id) else fail Rejection.missing
   older_entries = entry_count(state, id, history.trip_count) - entries_per_status
   Status {
     now: state.now,
     sequence: history.last_order.sequence,
-    container: trip.container,
+    container: state.trips.get(id)?.container,
     log: log_page(state, id, history.trip_count, older_entries),
   }
 }
 
 pub fn log_page(state: Yard, id: ContainerId, trip: Size, after: Int) -> LogPage {
+  trip_count = state.histories.get(id)?.trip_count else 0
+  if not 1 <= trip <= trip_count { fail Rejection.missing }
+
   rows =
     state.log.all().under((id, trip)).after((id, trip, after)).limit(entries_per_page).to_list()
   entries = rows.map((((_, _, number), entry)) => (number, entry))
   LogPage { id, trip, entry_count: entry_count(state, id, trip), entries }
 }
 
-fn entry_count(state: Yard, id: ContainerId, number: Size) -> Int {
-  if state.trips.get(id) is some(trip) and trip.number == number { return state.entry_count(trip) }
-  fail Rejection.missing
+fn entry_count(state: Yard, id: ContainerId, trip: Size) -> Int {
+  [(_, _, last_number)] =
+    state.log.all().under((id, trip)).reversed().limit(1).keys()[..] else return 0
+  last_number
 }

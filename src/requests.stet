@@ -22,6 +22,7 @@ pub type Command =
   | plug
   | open
   | close
+  | end
 
 // The network can repeat and reorder datagrams, so each container's commands are numbered from 1.
 pub data Order { sequence: Size, command: Command }

@@ -51,6 +51,11 @@ pub fn Trip.pass_minute(edit self, now: Size) -> Entry? {
   @entry(now, tally)
 }
 
+// The entry for an interval that's cut short by ending the trip, if any of it has passed.
+pub fn Trip.closing_entry(self, now: Size) -> Entry? {
+  if @tally.minutes > 0 { @entry(now, @tally) } else { none }
+}
+
 fn Trip.entry(self, end: Size, tally: Tally) -> Entry {
   Entry { end, tally, fruit: @container.climate.fruit, air: @container.climate.air }
 }

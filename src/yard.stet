@@ -56,19 +56,29 @@ pub fn Yard.carry_out(edit self, id: ContainerId, order: Order) {
     :plug => @edit_container(id, container => { container.is_plugged_in = true })
     :open => @edit_container(id, container => container.ask_to_open())
     :close => @edit_container(id, container => container.close())
+    :end => @end_trip(id)
   }
 
   @histories.put(id, History { last_order: order, trip_count })
 }
 
 fn Yard.edit_container(edit self, id: ContainerId, make_edit: fn(edit Container) fails Rejection) {
-  if not @trips.update(id, trip => make_edit(edit trip.container)) { fail Rejection.missing }
+  if not @trips.update(id, trip => make_edit(edit trip.container)) { fail Rejection.empty }
 }
 
 fn Yard.start_trip(edit self, id: ContainerId, trip: Trip) {
   if @trips.has(id) { fail Rejection.loaded }
   if @trips.size() >= max_loaded { fail Rejection.full }
   @trips.insert(id, trip)
+}
+
+fn Yard.end_trip(edit self, id: ContainerId) {
+  trip = @trips.get(id) else fail Rejection.empty
+  if trip.closing_entry(@now) is some(entry) {
+    @log.insert((id, trip.number, @whole_intervals(trip) + 1), entry)
+  }
+
+  @trips.remove(id)
 }
 
 // ## Time
@@ -86,11 +96,10 @@ fn Yard.pass_minute(edit self) {
 fn Yard.run_trip(edit self, id: ContainerId) {
   var trip = @trips.get(id) else panic("the container is on a trip")
   if trip.pass_minute(@now) is some(entry) {
-    @log.insert((id, trip.number, @entry_count(trip)), entry)
+    @log.insert((id, trip.number, @whole_intervals(trip)), entry)
   }
 
   @trips.put(id, trip)
 }
 
-// The number of whole intervals since the trip started.
-pub fn Yard.entry_count(self, trip: Trip) -> Int { (@now - trip.start) / interval_minutes }
+fn Yard.whole_intervals(self, trip: Trip) -> Int { (@now - trip.start) / interval_minutes }
