@@ -71,6 +71,8 @@ pub fn Container.after_minute(self) -> Container {
   }
 }
 
+pub fn Container.unplugged(self) -> Container { Container { ..self, is_plugged_in: false } }
+
 pub fn Container.ask_to_open(edit self) { @door = door_on_request(@climate.air) }
 
 // This also withdraws a request to open.

@@ -72,6 +72,7 @@ test "a loaded container survives a power failure" {
 
 // ## Loading and time
 
+// By hand: 1,050 W through the walls and 690 W of breathing add a degree in about 720 minutes.
 test "a container reports its load, targets, readings and what it's doing" {
   with_server(() => {
     expect ask("STATUS C1") == "ERR missing"
@@ -81,6 +82,7 @@ test "a container reports its load, targets, readings and what it's doing" {
       target=-0.50 target_o2=5.00 target_co2=12.00
       fruit=4.00 o2=20.90 co2=0.04 ambient=28.00
       door=locked power=on supply=-1.50 vent=off scrubber=off
+      safe_unplugged=724 hazard=too_warm
       """
   })
 }
@@ -270,5 +272,18 @@ test "an ended trip keeps its log, down to its last few minutes" {
     for request in ["LOAD C1 seq=3 kg=500 fruit=2", "ADVANCE 35", "END C1 seq=4"] { tell(request) }
     expect entries(ask("LOG C1 trip=1 after=0"), "entry end minutes") == ["1 15 15", "2 20 5"]
     expect entries(ask("LOG C1 trip=2 after=0"), "entry end minutes") == ["1 35 15"]
+  })
+}
+
+// ## The estimate
+
+test "an unplugged load reaches its limit just when the estimate said" {
+  with_server(() => {
+    tell("LOAD C1 seq=1 kg=20000 fruit=4 ambient=28")
+    minutes = fields(ask("UNPLUG C1 seq=2"), "safe_unplugged").to_int() else panic("not a number")
+    tell("ADVANCE {minutes - 60}")
+    expect fields(ask("STATUS C1"), "safe_unplugged") == "60"
+    tell("ADVANCE {minutes}")
+    expect fields(ask("STATUS C1"), "fruit safe_unplugged hazard") == "5.00 0 too_warm"
   })
 }

@@ -1,6 +1,7 @@
 // Words the replies. README.md explains their fields.
 import ./air { Air }
 import ./containers { Container }
+import ./endurance
 import ./physics { Activity, Climate }
 import ./reports { LogPage, Status }
 import ./trips { Entry }
@@ -37,11 +38,13 @@ fn readings(fruit: Celsius, inside: Air) -> Text {
 fn container_lines(container: Container) -> Text {
   Climate { load, ambient, fruit, air: inside } = container.climate
   targets = container.targets
+  estimate = endurance.estimate(container)
   """
     kg={load.kilograms} freezing_limit={shown(load.freezing_limit)} warm_limit={shown(load.warm_limit)}
     target={shown(targets.temperature)} target_o2={shown(targets.oxygen)} target_co2={shown(targets.carbon_dioxide)}
     {readings(fruit, inside)} ambient={shown(ambient)}
     door={container.door.name} power={on_or_off(container.is_plugged_in)} {activity_fields(container.activity())}
+    safe_unplugged={estimate.minutes} hazard={estimate.hazard?.name else "none"}
     """
 }
 

@@ -1,0 +1,37 @@
+// Estimates how long a load can safely stay unplugged, by running a copy of its container forward
+// with no power. It assumes that no commands come, so the yard's temperature stays as it is.
+must not panic
+
+import ./containers { Container }
+import ./physics { Climate }
+
+// The estimate looks this far ahead.
+const horizon_minutes = 7 * 24 * 60
+
+pub type Hazard = too_warm | too_cold | low_o2 | high_co2
+
+// The load is safe for `minutes`, and meets `hazard` in the minute after, if it hasn't already.
+// There's no hazard if it outlasts the horizon.
+pub data Estimate { minutes: Size, hazard: Hazard? }
+
+pub fn estimate(container: Container) -> Estimate {
+  if hazard_in(container.climate) is some(hazard) { return Estimate { minutes: 0, hazard } }
+
+  var future = container.unplugged()
+  for minutes in 0..horizon_minutes {
+    future = future.after_minute()
+    if hazard_in(future.climate) is some(hazard) { return Estimate { minutes, hazard } }
+  }
+
+  Estimate { minutes: horizon_minutes, hazard: none }
+}
+
+fn hazard_in(climate: Climate) -> Hazard? {
+  if climate.fruit > climate.load.warm_limit { return :too_warm }
+  if climate.fruit < climate.load.freezing_limit { return :too_cold }
+
+  // Past these levels, cherries begin to ferment and turn brown.
+  if climate.air.oxygen < 2 { return :low_o2 }
+  if climate.air.carbon_dioxide > 18 { return :high_co2 }
+  none
+}
