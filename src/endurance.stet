@@ -15,10 +15,25 @@ pub type Hazard = too_warm | too_cold | low_o2 | high_co2
 pub data Estimate { minutes: Size, hazard: Hazard? }
 
 pub fn estimate(container: Container) -> Estimate {
+  // **The estimate** is never too long: the load is unharmed in every minute of it.
+  claim if is_unharmed(container.climate) {
+    every minute in 0..=result.minutes { is_unharmed(unplugged_for(container, minute).climate) }
+  } else {
+    result.minutes == 0 and result.hazard is not none
+  }
+
+  // Nor is it too short: unless it's a full week, one more minute does harm.
+  claim if is_unharmed(container.climate) and result.minutes != 10_080 {
+    not is_unharmed(unplugged_for(container, result.minutes + 1).climate)
+  }
+
   if hazard_in(container.climate) is some(hazard) { return Estimate { minutes: 0, hazard } }
 
   var future = container.unplugged()
   for minutes in 0..horizon_minutes {
+    invariant future == unplugged_for(container, minutes)
+    invariant every minute in 0..=minutes { is_unharmed(unplugged_for(container, minute).climate) }
+
     future = future.after_minute()
     if hazard_in(future.climate) is some(hazard) { return Estimate { minutes, hazard } }
   }
@@ -34,4 +49,20 @@ fn hazard_in(climate: Climate) -> Hazard? {
   if climate.air.oxygen < 2 { return :low_o2 }
   if climate.air.carbon_dioxide > 18 { return :high_co2 }
   none
+}
+
+// ## What the claims mean
+
+spec fn is_unharmed(climate: Climate) -> Bool {
+  climate.load.freezing_limit <= climate.fruit <= climate.load.warm_limit
+    and climate.air.oxygen >= 2
+    and climate.air.carbon_dioxide <= 18
+}
+
+spec fn unplugged_for(container: Container, minutes: Int) -> Container {
+  if minutes <= 0 {
+    container.unplugged()
+  } else {
+    unplugged_for(container, minutes - 1).after_minute()
+  }
 }

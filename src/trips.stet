@@ -40,6 +40,9 @@ pub fn Trip.new(number: Size, start: Size, container: Container) -> Trip {
 
 // Runs the minute that ends at `now`, and returns an entry if that completes an interval.
 pub fn Trip.pass_minute(edit self, now: Size) -> Entry? {
+  // The container takes the same step that its estimate foresaw.
+  claim @container == (old @container).after_minute()
+
   tally = @tally.with_minute_of(@container)
   @container = @container.after_minute()
   if tally.minutes < interval_minutes {
