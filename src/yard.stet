@@ -1,9 +1,11 @@
 // The yard's saved state, and the rules that every change to it has to follow.
+part log_rule
+
 import server/saved_state
 import server/store
 import ./containers { Container }
 import ./rejection { Rejection }
-import ./requests { Command, ContainerId, Order }
+import ./requests { ContainerId, Order }
 import ./trips { Entry, interval_minutes, Trip }
 
 // Every simulated minute rewrites all of the loaded containers in one change.
@@ -30,7 +32,11 @@ pub Yard is saved_state.Stored {
   // This runs after every change, and nothing is saved if a rule is broken.
   fn rules(before: Yard, after: Yard, edit tx: saved_state.Tx) {
     entries_are_fixed = after.log.all_old_rows(before.log, _ => false)
-    tx.guard_rule("a log entry is never changed or removed", entries_are_fixed)
+    kept_entries = tx.keeps_rule("a log entry is never changed or removed", entries_are_fixed)
+    proved require kept_entries
+
+    // **The trip log** has exactly one entry per interval.
+    proved require if before.logs_are_exact() { after.logs_are_exact() }
   }
 }
 
@@ -38,6 +44,10 @@ pub Yard is saved_state.Stored {
 
 // Carries out the container's next order. A repeat of its last one succeeds and does nothing.
 pub fn Yard.carry_out(edit self, id: ContainerId, order: Order) {
+  // **An order** changes nothing unless it has the next number, and it then uses that number up.
+  claim if order.sequence != (old self).last_sequence(id) + 1 { identical(self, old self) }
+  claim if succeeds { @histories.row(id)?.last_order == order }
+
   history = @histories.get(id)
   if history?.last_order == order { return }
   last_sequence = history?.last_order.sequence else 0
@@ -62,6 +72,10 @@ pub fn Yard.carry_out(edit self, id: ContainerId, order: Order) {
   @histories.put(id, History { last_order: order, trip_count })
 }
 
+spec fn Yard.last_sequence(self, id: ContainerId) -> Int {
+  @histories.row(id)?.last_order.sequence else 0
+}
+
 fn Yard.edit_container(edit self, id: ContainerId, make_edit: fn(edit Container) fails Rejection) {
   if not @trips.update(id, trip => make_edit(edit trip.container)) { fail Rejection.empty }
 }
@@ -73,6 +87,11 @@ fn Yard.start_trip(edit self, id: ContainerId, trip: Trip) {
 }
 
 fn Yard.end_trip(edit self, id: ContainerId) {
+  // A trip that ends is logged up to its last minute.
+  claim if (old self).logs_are_exact() and (old @trips).row(id) is some(trip) {
+    @is_logged_until(id, trip, @now)
+  }
+
   trip = @trips.get(id) else fail Rejection.empty
   if trip.closing_entry(@now) is some(entry) {
     @log.insert((id, trip.number, @whole_intervals(trip) + 1), entry)
@@ -84,16 +103,41 @@ fn Yard.end_trip(edit self, id: ContainerId) {
 // ## Time
 
 pub fn Yard.advance(edit self, minutes: Size) {
-  for _ in 0..minutes { @pass_minute() }
+  for _ in 0..minutes {
+    invariant @has_entries_of(old self)
+    invariant if (old self).logs_are_exact() { @logs_are_exact() }
+
+    @pass_minute()
+  }
 }
 
 fn Yard.pass_minute(edit self) {
+  claim @has_entries_of(old self)
+  claim if (old self).logs_are_exact() { @logs_are_exact() }
+
   @now += 1
-  for id in @trips.all().keys() { @run_trip(id) }
+  ids = @trips.all().keys()
+  for done, id in ids {
+    invariant @has_entries_of(old self)
+    invariant if (old self).logs_are_exact() {
+      every each: ContainerId {
+        @log_is_exact(each, if ids[done..].has(each) { @now - 1 } else { @now })
+      }
+    }
+
+    @run_trip(id)
+  }
 }
 
 // Takes a trip through the minute that has just passed.
 fn Yard.run_trip(edit self, id: ContainerId) {
+  claim if (old self).log_is_exact(id, @now - 1) { @log_is_exact(id, @now) }
+  claim every other: ContainerId {
+    every time: Int {
+      if other != id and (old self).log_is_exact(other, time) { @log_is_exact(other, time) }
+    }
+  }
+
   var trip = @trips.get(id) else panic("the container is on a trip")
   if trip.pass_minute(@now) is some(entry) {
     @log.insert((id, trip.number, @whole_intervals(trip)), entry)
