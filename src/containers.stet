@@ -28,6 +28,11 @@ pub type Container {
     @climate.air.oxygen >= 19.5 and @climate.air.carbon_dioxide <= 0.5
   }
 
+  // Nor is anyone kept waiting once the air is fit.
+  claim if @door is :airing {
+    @climate.air.oxygen < 19.5 or @climate.air.carbon_dioxide > 0.5
+  }
+
 pub Container is Json, Bytes
 
 // What the yard software can set. Whatever is left out stays as it was.
@@ -46,6 +51,9 @@ pub fn Container.new(load: Load, fruit: Ambient) -> Container {
 pub fn Container.activity(self) -> Activity {
   // **Supply air** is never commanded below the fruit's freezing limit.
   claim if result is :running(supply, _) { supply >= @climate.load.freezing_limit }
+
+  // The unit runs whenever it has power and the door is shut.
+  claim (result is :running(_, _)) == (@is_plugged_in and @door is not :open)
 
   match @door {
     :open => :door_open
