@@ -1,0 +1,46 @@
+import ./talk
+import ./trips { Tally }
+
+expect shown(Celsius.units(-4_000)) == "0.00"
+
+test "an entry shows each of its values under its own name" {
+  tally = Tally {
+    minutes: 15,
+    unplugged: 1,
+    vented: 2,
+    scrubbed: 3,
+    open: 4,
+    coldest_supply: -1.25,
+  }
+
+  entry = Entry { end: 90, tally, fruit: 0.126, air: Air { oxygen: 5, carbon_dioxide: 12 } }
+  expect entry_line(6, entry)
+    == "entry=6 end=90 minutes=15 fruit=0.13 o2=5.00 co2=12.00 min_supply=-1.25"
+      + " unplugged=1 vented=2 scrubbed=3 open=4"
+}
+
+test "the longest replies fit in a datagram" (container: Container) {
+  huge = 1 << 55
+  tally = Tally {
+    minutes: 15,
+    unplugged: 15,
+    vented: 15,
+    scrubbed: 15,
+    open: 15,
+    coldest_supply: -4,
+  }
+
+  entry = Entry { end: huge, tally, fruit: -20, air: Air { oxygen: 10, carbon_dioxide: 10 } }
+  var page = LogPage {
+    id: "C".repeat(32),
+    trip: huge,
+    entry_count: huge,
+    entries: List.filled(reports.entries_per_page, (huge, entry)),
+  }
+
+  room = talk.max_datagram_size - "OK #{"t".repeat(32)} \n".size
+  expect log_page(page).size <= room
+
+  page.entries.truncate(reports.entries_per_status)
+  expect status(Status { now: huge, sequence: huge, container, log: page }).size <= room
+}

@@ -1,0 +1,93 @@
+import ./cherries { Load }
+import ./containers { Settings }
+import ./reports
+import ./requests { Command }
+
+type Slot = Int where 0 <= it <= 1
+type Pause = Int where 0 <= it <= 50
+
+// A step sends a container its next command, delivers an earlier one again, or lets time pass.
+type Step = command(Slot, Command) | redeliver(u8) | wait(Pause)
+
+const ids: List<ContainerId> = ["C1", "C10"]
+const loading: Command = :load(Load { kilograms: 20_000 }, 9, Settings {})
+
+// Whether the container was plugged in, for every minute of a trip.
+data Diary {
+  id: ContainerId,
+  is_plugged_in: Bool = true,
+  has_ended: Bool = false,
+  minutes: List<Bool> = [],
+}
+
+fn note_command(edit diaries: List<Diary>, id: ContainerId, command: Command) {
+  if command is :load(_, _, _) { diaries.push(Diary { id }) }
+  edit diary = diaries.last_where(each => each.id == id) else panic("it was never loaded")
+  if command is :plug | :unplug { diary.is_plugged_in = command is :plug }
+  if command is :end { diary.has_ended = true }
+}
+
+fn Yard.accepts(edit self, id: ContainerId, order: Order) -> Bool {
+  @carry_out(id, order) catch _ { return false }
+  true
+}
+
+fn Yard.whole_log(self, id: ContainerId, trip: Size) -> List<Entry> {
+  var entries = List<Entry>()
+  loop {
+    page = reports.log_page(self, id, trip, entries.size)
+    if page.entries.is_empty() { return entries }
+    for (_, entry) in page.entries { entries.push(entry) }
+  }
+}
+
+test "each log matches a diary of its trip, whatever is delivered again" (steps: List<Step>) {
+  var state = Yard {}, diaries = List<Diary>(), accepted = List<(ContainerId, Order)>()
+  first_steps: List<Step> = [:command(0, loading), :command(1, loading)]
+  for step in first_steps + steps {
+    match step {
+      :command(slot, command) => {
+        id = ids[slot]
+        order = Order { sequence: accepted.count(((each, _)) => each == id) + 1, command }
+        if not state.accepts(id, order) { continue }
+        accepted.push((id, order))
+        note_command(edit diaries, id, command)
+      }
+      :redeliver(pick) => {
+        (id, order) = accepted[Int(pick) % accepted.size]
+        _ = state.accepts(id, order)
+      }
+      :wait(minutes) => {
+        state.advance(minutes)
+        for edit diary in diaries {
+          if not diary.has_ended { diary.minutes.grow_by(minutes, diary.is_plugged_in) }
+        }
+      }
+    }
+  }
+
+  for id in ids {
+    for index, diary in diaries.filter(each => each.id == id) {
+      entries = state.whole_log(id, index + 1)
+
+      // A trip that's still running has no entry yet for its current interval.
+      intervals = diary.minutes.chunks(15).filter(each => each.size == 15 or diary.has_ended)
+      expect entries.size == intervals.size
+      for at, interval in intervals {
+        expect entries[at].tally.minutes == interval.size
+        expect entries[at].tally.unplugged == interval.count(had_power => not had_power)
+      }
+    }
+  }
+}
+
+test "the store refuses a change that removes an entry" {
+  var before = Yard {}
+  before.carry_out("C1", Order { sequence: 1, command: loading })
+  before.advance(15)
+
+  var after = copy before, tx = saved_state.fake_tx("", Moment.epoch())
+  after.log.remove(("C1", 1, 1))
+  saved_state.run_rules(before, after, edit tx)
+  expect tx.broken_rule is not none
+}
