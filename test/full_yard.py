@@ -1,0 +1,95 @@
+#!/usr/bin/env python3
+"""Runs the built server with a full yard for a simulated day, killing it partway through."""
+import itertools
+import os
+import socket
+import subprocess
+
+CONTAINERS = [f"CHRU{number:028}" for number in range(2_000)]
+DAY = 24 * 60
+
+tags = itertools.count()
+client = socket.socket(type=socket.SOCK_DGRAM)
+client.connect(("127.0.0.1", int(os.environ["PORT"])))
+client.settimeout(120)
+
+
+def start_server(speed):
+    command = [os.environ["PROGRAM"], "--port", os.environ["PORT"], "--speed", str(speed)]
+    server = subprocess.Popen(command, stdout=subprocess.PIPE)
+    assert server.stdout.readline() == b"ready\n"
+    return server
+
+
+def send(request):
+    tag = f"#{next(tags)}"
+    client.send(f"{tag} {request}".encode())
+    return tag
+
+
+def ask(request):
+    """Returns the reply without its tag."""
+    tag = send(request)
+    while True:
+        reply = client.recv(65_536).decode()
+        assert len(reply) <= 1_400, reply
+        verdict, reply_tag, rest = reply.split(" ", 2)
+        if reply_tag == tag:
+            return f"{verdict} {rest.strip()}"
+
+
+def ask_fields(request):
+    """Returns the fields of each line of a reply, which has to be OK."""
+    reply = ask(request)
+    assert reply.startswith("OK "), f"{request}: {reply}"
+    return [dict(word.split("=") for word in line.split()) for line in reply[3:].splitlines()]
+
+
+def wait_for_minute(minute):
+    while int(ask_fields("TIME")[0]["now"]) < minute:
+        pass
+
+
+def read_log(container):
+    entries = []
+    while page := ask_fields(f"LOG {container} trip=1 after={len(entries)}")[1:]:
+        entries += page
+    return entries
+
+
+def fill_yard():
+    for index, container in enumerate(CONTAINERS):
+        ask_fields(f"LOAD {container} seq=1 kg=28000 fruit={index % 71 - 20} ambient=50")
+        ask_fields(f"{'UNPLUG' if index % 2 else 'OPEN'} {container} seq=2")
+    assert ask("LOAD extra seq=1 kg=1 fruit=0") == "ERR full"
+
+
+def check_logs():
+    for index, container in enumerate(CONTAINERS):
+        entries = read_log(container)
+        assert [int(entry["end"]) for entry in entries] == list(range(15, DAY + 1, 15)), container
+        assert {entry["unplugged" if index % 2 else "open"] for entry in entries} == {"15"}
+
+
+server = start_server(speed=0)
+try:
+    fill_yard()
+    send(f"ADVANCE {DAY}")
+    wait_for_minute(DAY // 2)
+    server.kill()
+    server.wait()
+
+    server = start_server(speed=0)
+    assert ask(f"ADVANCE {DAY}") == f"OK now={DAY}"
+    check_logs()
+    server.terminate()
+    assert server.wait(30) == 0
+
+    server = start_server(speed=3_600)
+    wait_for_minute(DAY + 30)
+    ask_fields(f"END {CONTAINERS[0]} seq=3")
+    ask_fields("LOAD extra seq=1 kg=1 fruit=0")
+    server.terminate()
+    assert server.wait(30) == 0
+finally:
+    server.kill()
