@@ -16,3 +16,17 @@ The spec is a short brief, so these were decided without the owner.
 4. A load that is unplugged for no longer than its estimate comes to no harm.
 5. A command that the network repeats or delays is never carried out twice, and never undoes a later one.
 6. A command that was answered with OK survives a crash.
+
+## Other rules that a user would notice
+- The yard's time stands still while the server is down or can't save, and runs slower if the machine can't keep up. No minute is skipped.
+- The simulation moves in whole minutes, so a container that's unplugged and plugged in again within one logs no unplugged time.
+- A load counts as warm when it's over 1 °C above its target. Carbon dioxide may then rise to 15% whatever its target, and oxygen may fall to 3% unless it's colder outside than the fruit is.
+- The vent helps the scrubber once carbon dioxide is more than one point too high.
+- The unit heats as well as cools, and supply air is never above the load's warm limit.
+- The unit is off while the door is open.
+- Airing out needs power, and a hot load may have to cool first. A request to open waits for as long as that takes, until it's withdrawn.
+- A trip can be ended, and a container unplugged, whatever its door is doing.
+- A refused command doesn't use up its number.
+- Fruit may be loaded outside its limits. Ice, humidity and lasting damage aren't modeled, so a load that's brought back within its limits counts as safe again.
+- Replies round to two places, but decisions use six, so a door can still be airing at `co2=0.50`.
+- At most 2,000 containers are on a trip at once. Logs are kept forever.

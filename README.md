@@ -1,3 +1,89 @@
 # Breathing Fruit Containers
 
 A UDP server that simulates refrigerated containers of cherries, for an exporter's yard software to poll and command.
+
+The fruit uses oxygen and gives off carbon dioxide and heat, faster when it's warm. Each minute, each container chooses how hard to cool and whether to vent or scrub. Both of those add heat, so a warm load gets only as much fresh air as it needs to stay safe, and a cooled one is held at its gas targets. The numbers are plausible for a 40-foot container, but aren't calibrated against a real one.
+
+## Running it
+
+    stet build
+    tmp/main --port 7400 --data data --speed 0
+
+`--speed` is simulated minutes per real minute, up to 3600, and is 1 by default. With 0, only `ADVANCE` moves the time. The server listens on 127.0.0.1, and has no sign-in. In another terminal, with bash:
+
+    exec 3<> /dev/udp/127.0.0.1/7400
+    ask() { echo "$1" >&3; timeout 10 dd bs=1400 count=1 status=none <&3; }
+    ask '#1 LOAD C1 seq=1 kg=20000 fruit=4 ambient=28'
+    ask '#2 ADVANCE 20'
+    ask '#3 UNPLUG C1 seq=2'
+    ask '#4 ADVANCE 45'
+    ask '#5 STATUS C1'
+
+The last reply is:
+
+    OK #5 container=C1 trip=1 entries=3 seq=2 now=45
+    kg=20000 freezing_limit=-1.50 warm_limit=5.00
+    target=0.00 target_o2=5.00 target_co2=12.00
+    fruit=3.92 o2=20.71 co2=0.23 ambient=28.00
+    door=locked power=off supply=off vent=off scrubber=off
+    safe_unplugged=781 hazard=too_warm
+    entry=1 end=15 minutes=15 fruit=3.92 o2=20.84 co2=0.10 min_supply=-1.50 unplugged=0 vented=0 scrubbed=0 open=0
+    entry=2 end=30 minutes=15 fruit=3.90 o2=20.78 co2=0.16 min_supply=-1.50 unplugged=10 vented=0 scrubbed=0 open=0
+    entry=3 end=45 minutes=15 fruit=3.92 o2=20.71 co2=0.23 min_supply=off unplugged=15 vented=0 scrubbed=0 open=0
+
+## The protocol
+
+A request is one datagram of text, of up to 1,400 bytes, which begins with `#` and a tag of your choice. The reply is one datagram, `OK #tag …` or `ERR #tag reason`. Anything without a tag is ignored. Tags and container ids have 1 to 32 letters, digits and hyphens. Times are simulated minutes.
+
+| Request | What it does |
+|-|-|
+| `TIME` | Gives the yard's time. |
+| `ADVANCE minute` | Runs the whole yard up to that time, which is at most a day ahead. |
+| `STATUS id` | Gives the container's status, its estimate and its last 4 log entries. |
+| `LOG id trip=N after=N` | Gives up to 8 entries of a trip's log. Start with `after=0`. |
+| `LOAD id seq=N kg=N fruit=T …` | Starts a trip, plugged in, locked and full of fresh air. It takes any field below. |
+| `SET id seq=N …` | Changes `target`, `target_o2`, `target_co2` or `ambient`. |
+| `UNPLUG id seq=N`, `PLUG id seq=N` | Cuts or restores power. Without it, nothing cools, vents or scrubs. |
+| `OPEN id seq=N` | Asks to open the door. **OK doesn't mean that it's open:** poll until `door=airing` becomes `door=open`. |
+| `CLOSE id seq=N` | Locks the door, or withdraws the request to open it. |
+| `END id seq=N` | Ends the trip. Its log is kept, and the status says `ended=yes`. |
+
+`seq` numbers each container's commands from 1, across all of its trips, and the status shows the last one used. A command is answered with the status once it's on disk. If no reply comes, send the same request again, which is always safe.
+
+| Field | Meaning | Range | Default |
+|-|-|-|-|
+| `kg` | The load's weight | 1 to 28000 | |
+| `fruit` | Its temperature, in °C | -20 to 50 | |
+| `freezing_limit` | The coldest that it may be | -4 to 0 | -1.5 |
+| `warm_limit` | The warmest that it may be | 0 to 30 | 5 |
+| `target` | The temperature to hold it at | between those limits | 0 |
+| `target_o2` | The least oxygen wanted, in % | 3 to 20 | 5 |
+| `target_co2` | The most carbon dioxide wanted, in % | 0.5 to 15 | 12 |
+| `ambient` | The temperature outside | -20 to 50 | 20 |
+
+All but `kg` may have two decimal places.
+
+**The estimate.** `safe_unplugged` is how many minutes from now the load would stay safe with no power and no further commands. `hazard` is what would harm it next, or is harming it already: `too_warm`, `too_cold`, `low_o2` (under 2%) or `high_co2` (over 18%). With `hazard=none`, it lasts at least the week that the estimate looks ahead.
+
+**The log.** An entry covers the 15 `minutes` up to its `end`, and has the readings at that time. Only an ended trip's last entry can be shorter. `min_supply` is the coldest supply air that was commanded, and `unplugged`, `vented`, `scrubbed` and `open` count minutes.
+
+**Errors.** src/rejection.stet explains each reason, and none of those changes anything. There's also `down`, when the disk has failed and the request may or may not have been carried out, so send it again.
+
+## How it's built
+
+- **air**, **cherries** and **physics** say what a minute does to a load, and **controller** chooses what the unit does about it.
+- **containers** adds the door and the plug, **trips** makes log entries, and **endurance** makes the estimate.
+- **yard** has the saved tables and the commands, **log_rule** defines an exact log, and **yard_clock** moves the time.
+- **talk** handles each datagram, which **protocol** parses, **reports** reads the answer to, and **replies** words.
+
+## What's proved
+
+- The door is only ever open while the air has at least 19.5% oxygen and at most 0.5% carbon dioxide. It's never still airing once the air is that good, and time alone never opens a door that nobody asked for.
+- Supply air is never commanded below the load's freezing limit. Fruit never drops below that limit unless it's colder than that outside.
+- While a trip runs, its saved log has exactly one entry for each interval that has passed, plugged in or not. Ending it logs the remaining minutes. No entry is ever changed or removed.
+- In the simulation, a safe load that's unplugged and left alone stays safe for every minute of its estimate. Unless that's a full week, it's unsafe a minute later. A load that's unsafe already gets 0.
+- A command changes nothing unless it has the container's next number, and one that succeeds uses that number up.
+
+The proofs about the log and the commands assume that the store's tables work as documented.
+
+The rest is only tested. That includes whether the physics is plausible, that the controller reaches its targets and airs a container out, the readings and counts in an entry, which hazard is named, parsing requests, paging and wording replies, and that confirmed commands survive crashes and power failures.
