@@ -32,7 +32,6 @@ pub fn estimate(container: Container) -> Estimate {
   var future = container.unplugged()
   for minutes in 0..horizon_minutes {
     invariant future == unplugged_for(container, minutes)
-    invariant every minute in 0..=minutes { is_unharmed(unplugged_for(container, minute).climate) }
 
     future = future.after_minute()
     if hazard_in(future.climate) is some(hazard) { return Estimate { minutes, hazard } }

@@ -105,6 +105,8 @@ fn Yard.end_trip(edit self, id: ContainerId) {
 pub fn Yard.advance(edit self, minutes: Size) {
   for _ in 0..minutes {
     invariant @has_entries_of(old self)
+
+    // The logs are exact after every minute, and not just after the last.
     invariant if (old self).logs_are_exact() { @logs_are_exact() }
 
     @pass_minute()
@@ -118,7 +120,10 @@ fn Yard.pass_minute(edit self) {
   @now += 1
   ids = @trips.all().keys()
   for done, id in ids {
+    // Running a trip only ever adds an entry.
     invariant @has_entries_of(old self)
+
+    // The trips that are still to be run are a minute behind.
     invariant if (old self).logs_are_exact() {
       every each: ContainerId {
         @log_is_exact(each, if ids[done..].has(each) { @now - 1 } else { @now })
@@ -132,6 +137,8 @@ fn Yard.pass_minute(edit self) {
 // Takes a trip through the minute that has just passed.
 fn Yard.run_trip(edit self, id: ContainerId) {
   claim if (old self).log_is_exact(id, @now - 1) { @log_is_exact(id, @now) }
+
+  // Other containers' logs are left alone.
   claim every other: ContainerId {
     every time: Int {
       if other != id and (old self).log_is_exact(other, time) { @log_is_exact(other, time) }
