@@ -86,4 +86,4 @@ All but `kg` may have two decimal places.
 
 The proofs about the log and the commands assume that the store's tables work as documented.
 
-The rest is only tested. That includes whether the physics is plausible, that the controller reaches its targets and airs a container out, the readings and counts in an entry, which hazard is named, parsing requests, paging and wording replies, and that confirmed commands survive crashes and power failures.
+The rest is only tested. That includes whether the physics is plausible, that the controller reaches its targets and airs a container out, the readings and counts in an entry, which hazard is named, parsing requests, that each command calls the right function, paging and wording replies, and that confirmed commands survive crashes and power failures.

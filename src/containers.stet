@@ -79,7 +79,12 @@ pub fn Container.after_minute(self) -> Container {
   }
 }
 
-pub fn Container.unplugged(self) -> Container { Container { ..self, is_plugged_in: false } }
+pub fn Container.unplugged(self) -> Container {
+  // The estimate's claims call this too, so they wouldn't notice a slip in it.
+  claim not result.is_plugged_in and result.climate == @climate and result.door == @door
+
+  Container { ..self, is_plugged_in: false }
+}
 
 pub fn Container.ask_to_open(edit self) { @door = door_on_request(@climate.air) }
 
