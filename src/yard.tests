@@ -1,7 +1,9 @@
+import ./air { Air }
 import ./cherries { Load }
 import ./containers { Settings }
 import ./reports
 import ./requests { Command }
+import ./trips { Tally }
 
 type Slot = Int where 0 <= it <= 1
 type Pause = Int where 0 <= it <= 50
@@ -81,13 +83,47 @@ test "each log matches a diary of its trip, whatever is delivered again" (steps:
   }
 }
 
-test "the store refuses a change that removes an entry" {
-  var before = Yard {}
-  before.carry_out("C1", Order { sequence: 1, command: loading })
-  before.advance(15)
+// ## The store's rules
 
-  var after = copy before, tx = saved_state.fake_tx("", Moment.epoch())
-  after.log.remove(("C1", 1, 1))
-  saved_state.run_rules(before, after, edit tx)
-  expect tx.broken_rule is not none
+const first_entry: EntryKey = ("C1", 1, 1)
+
+// C1 is on its first trip, and has one entry.
+fn running_yard() -> Yard {
+  var state = Yard {}
+  state.carry_out("C1", Order { sequence: 1, command: loading })
+  state.advance(15)
+  state
+}
+
+fn Yard.entry_at(self, key: EntryKey) -> Entry { @log.get(key) else panic("there's no such entry") }
+
+// Returns the rule for which the store would refuse a change.
+fn Yard.rule_broken_by(self, change: fn(edit Yard)) -> LogLine? {
+  var after = copy self, tx = saved_state.fake_tx("", Moment.epoch())
+  change(edit after)
+  saved_state.run_rules(self, after, edit tx)
+  tx.broken_rule?.text()
+}
+
+test "the store refuses a change that removes an entry" {
+  expect running_yard().rule_broken_by(state => { state.log.remove(first_entry) })
+    == "a log entry is never changed or removed"
+}
+
+test "the store refuses a change to any part of an entry" {
+  before = running_yard()
+  entry = before.entry_at(first_entry)
+  forged = each(
+    Entry { ..entry, end: 16 },
+    Entry { ..entry, fruit: 0 },
+    Entry { ..entry, air: Air { oxygen: 5, carbon_dioxide: 12 } },
+    Entry { ..entry, tally: Tally { ..entry.tally, unplugged: 1 } },
+    Entry { ..entry, tally: Tally { ..entry.tally, coldest_supply: 0 } },
+  )
+  expect before.rule_broken_by(state => { state.log.put(first_entry, forged) })
+    == "a log entry is never changed or removed"
+}
+
+test "the store accepts a change that logs the next intervals" {
+  expect running_yard().rule_broken_by(state => state.advance(30)) is none
 }
