@@ -9,7 +9,7 @@ spec fn Yard.logs_are_exact(self) -> Bool {
 pub proof fn a_new_yard_has_exact_logs() { claim Yard {}.logs_are_exact() }
 
 spec fn Yard.log_is_exact(self, id: ContainerId, now: Int) -> Bool {
-  trip_count = @histories.row(id)?.trip_count else 0
+  trip_count = @trip_count(id)
   later_trips_are_blank = every trip: Int {
     every number: Int {
       if trip > trip_count { @log.row((id, trip, number)) is none }
@@ -39,8 +39,26 @@ spec fn Yard.is_logged_until(self, id: ContainerId, trip: Trip, end: Int) -> Boo
   }
 }
 
-spec fn Yard.has_entries_of(self, earlier: Yard) -> Bool {
-  every key: EntryKey {
-    earlier.log.row(key) is none or @log.row(key) == earlier.log.row(key)
+// An exact log is measured from its trip's start, and only while the trip runs. So a trip has to
+// keep its start, end with every minute logged, and never run again.
+spec fn Yard.continues_trips_of(self, earlier: Yard) -> Bool {
+  @now >= earlier.now and every id: ContainerId {
+    new_trips = @trip_count(id) - earlier.trip_count(id)
+    match (earlier.trips.row(id), @trips.row(id)) {
+      (none, none) => new_trips == 0
+      (none, some(trip)) => new_trips == 1 and trip.start == earlier.now
+      (some(trip), some(later)) => new_trips == 0 and later.start == trip.start
+      (some(trip), none) => new_trips == 0 and @is_logged_until(id, trip, @now)
+    }
   }
 }
+
+// The log is as it was, apart from new entries for the trips that were running.
+spec fn Yard.extends_logs_of(self, earlier: Yard) -> Bool {
+  every key: EntryKey {
+    @log.row(key) == earlier.log.row(key)
+      or (earlier.log.row(key) is none and earlier.trips.row(key.0)?.number == key.1)
+  }
+}
+
+spec fn Yard.trip_count(self, id: ContainerId) -> Int { @histories.row(id)?.trip_count else 0 }

@@ -35,8 +35,16 @@ pub Yard is saved_state.Stored {
     kept_entries = tx.keeps_rule("a log entry is never changed or removed", entries_are_fixed)
     proved require kept_entries
 
-    // **The trip log** has exactly one entry per interval.
+    entries_are_timely = after.log.all_changes(
+      before.log,
+      ((id, trip, _), _, _) => before.trips.get(id)?.number == trip,
+    )
+    kept_closed = tx.keeps_rule("only a running trip gains an entry", entries_are_timely)
+    proved require kept_closed
+
+    // **The trip log** has exactly one entry per interval, and a trip ends with all of them.
     proved require if before.logs_are_exact() { after.logs_are_exact() }
+    proved require if before.logs_are_exact() { after.continues_trips_of(before) }
   }
 }
 
@@ -102,9 +110,23 @@ fn Yard.end_trip(edit self, id: ContainerId) {
 
 // ## Time
 
+// No trip has begun or ended, no command has been noted, and only running trips have new entries.
+spec fn Yard.has_only_aged_since(self, earlier: Yard) -> Bool {
+  same_trips = every id: ContainerId {
+    @trips.row(id)?.number == earlier.trips.row(id)?.number
+      and @trips.row(id)?.start == earlier.trips.row(id)?.start
+  }
+
+  same_trips and identical(@histories, earlier.histories) and @extends_logs_of(earlier)
+}
+
 pub fn Yard.advance(edit self, minutes: Size) {
-  for _ in 0..minutes {
-    invariant @has_entries_of(old self)
+  claim @now == old @now + minutes
+  claim @has_only_aged_since(old self)
+
+  for done in 0..minutes {
+    invariant @now == old @now + done
+    invariant @has_only_aged_since(old self)
 
     // The logs are exact after every minute, and not just after the last.
     invariant if (old self).logs_are_exact() { @logs_are_exact() }
@@ -114,14 +136,14 @@ pub fn Yard.advance(edit self, minutes: Size) {
 }
 
 fn Yard.pass_minute(edit self) {
-  claim @has_entries_of(old self)
+  claim @now == old @now + 1
+  claim @has_only_aged_since(old self)
   claim if (old self).logs_are_exact() { @logs_are_exact() }
 
   @now += 1
   ids = @trips.all().keys()
   for done, id in ids {
-    // Running a trip only ever adds an entry.
-    invariant @has_entries_of(old self)
+    invariant @has_only_aged_since(old self)
 
     // The trips that are still to be run are a minute behind.
     invariant if (old self).logs_are_exact() {

@@ -124,6 +124,18 @@ test "the store refuses a change to any part of an entry" {
     == "a log entry is never changed or removed"
 }
 
+test "the store refuses an entry for a trip that has ended, even once the next has begun" {
+  var before = running_yard()
+  before.carry_out("C1", Order { sequence: 2, command: :end })
+  if each(false, true) {
+    before.carry_out("C1", Order { sequence: 3, command: loading })
+  }
+
+  entry = Entry { ..before.entry_at(first_entry), end: 30 }
+  expect before.rule_broken_by(state => { state.log.insert(("C1", 1, 2), entry) })
+    == "only a running trip gains an entry"
+}
+
 test "the store accepts a change that logs the next intervals" {
   expect running_yard().rule_broken_by(state => state.advance(30)) is none
 }
