@@ -1,12 +1,16 @@
 // The yard's saved state, and the rules that every change to it has to follow.
-part log_rule
+part log_rule, order_rule
 
 import server/saved_state
 import server/store
-import ./containers { Container }
+import ./air { Air }
+import ./cherries { Load }
+import ./containers { Container, Settings }
+import ./controller { Targets }
 import ./rejection { Rejection }
-import ./requests { ContainerId, Order }
-import ./trips { Entry, interval_minutes, Trip }
+import ./requests { Command, ContainerId, Order }
+import ./trips { Entry, interval_minutes, Tally, Trip }
+import ./units { Ambient }
 
 // Every simulated minute rewrites all of the loaded containers in one change.
 const max_loaded = 2_000
@@ -53,8 +57,25 @@ pub Yard is saved_state.Stored {
 // Carries out the container's next order. A repeat of its last one succeeds and does nothing.
 pub fn Yard.carry_out(edit self, id: ContainerId, order: Order) {
   // **An order** changes nothing unless it has the next number, and it then uses that number up.
-  claim if order.sequence != (old self).last_sequence(id) + 1 { identical(self, old self) }
+  spec is_next = order.sequence == (old self).last_sequence(id) + 1
+  claim if fails or not is_next { identical(self, old self) }
   claim if succeeds { @histories.row(id)?.last_order == order }
+
+  // It's never refused without a reason.
+  spec is_repeat = (old @histories).row(id)?.last_order == order
+  claim succeeds == (is_repeat or (is_next and (old self).allows(id, order.command)))
+
+  // It does what it says to its own container, and nothing to any other.
+  claim if succeeds and is_next {
+    is_outcome(order.command, (old @trips).row(id), @trips.row(id))
+  }
+
+  claim @differs_only_in(old self, id)
+
+  // UNPLUG leaves the very container that the estimate starts from.
+  claim if succeeds and is_next and order.command is :unplug {
+    (old @trips).row(id) is some(trip) and @trips.row(id)?.container == trip.container.unplugged()
+  }
 
   history = @histories.get(id)
   if history?.last_order == order { return }
@@ -70,7 +91,7 @@ pub fn Yard.carry_out(edit self, id: ContainerId, order: Order) {
       @start_trip(id, Trip(trip_count, @now, container))
     }
     :set(settings) => @edit_container(id, container => container.set(settings))
-    :unplug => @edit_container(id, container => { container.is_plugged_in = false })
+    :unplug => @edit_container(id, container => { container = container.unplugged() })
     :plug => @edit_container(id, container => { container.is_plugged_in = true })
     :open => @edit_container(id, container => container.ask_to_open())
     :close => @edit_container(id, container => container.close())
@@ -78,10 +99,6 @@ pub fn Yard.carry_out(edit self, id: ContainerId, order: Order) {
   }
 
   @histories.put(id, History { last_order: order, trip_count })
-}
-
-spec fn Yard.last_sequence(self, id: ContainerId) -> Int {
-  @histories.row(id)?.last_order.sequence else 0
 }
 
 fn Yard.edit_container(edit self, id: ContainerId, make_edit: fn(edit Container) fails Rejection) {
