@@ -71,12 +71,24 @@ pub fn Container.after_minute(self) -> Container {
   // The door never opens unless it was asked to.
   claim if @door is :locked { result.door is :locked }
 
+  // Time changes nothing that was loaded or set, and never cuts or restores the power.
+  claim result.climate.load == @climate.load and result.climate.ambient == @climate.ambient
+  claim result.targets == @targets and result.is_plugged_in == @is_plugged_in
+
+  // What happens to the load is what the status and the log say that the unit is doing.
+  claim result.climate == @climate.after_minute(@activity())
+
   climate = @climate.after_minute(@activity())
   Container {
     ..self,
     climate,
     door: if @door is :airing { door_on_request(climate.air) } else { @door },
   }
+}
+
+// Both the estimate and the yard's time are proved to follow this.
+pub spec fn Container.after_minutes(self, minutes: Int) -> Container {
+  if minutes <= 0 { self } else { @after_minutes(minutes - 1).after_minute() }
 }
 
 pub fn Container.unplugged(self) -> Container {

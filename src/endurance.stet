@@ -59,9 +59,5 @@ spec fn is_unharmed(climate: Climate) -> Bool {
 }
 
 spec fn unplugged_for(container: Container, minutes: Int) -> Container {
-  if minutes <= 0 {
-    container.unplugged()
-  } else {
-    unplugged_for(container, minutes - 1).after_minute()
-  }
+  container.unplugged().after_minutes(minutes)
 }

@@ -49,6 +49,9 @@ pub Yard is saved_state.Stored {
     // **The trip log** has exactly one entry per interval, and a trip ends with all of them.
     proved require if before.logs_are_exact() { after.logs_are_exact() }
     proved require if before.logs_are_exact() { after.continues_trips_of(before) }
+
+    // Only time and numbered commands change a container, and no number can be used again.
+    proved require after.follows_orders_since(before)
   }
 }
 
@@ -127,14 +130,21 @@ fn Yard.end_trip(edit self, id: ContainerId) {
 
 // ## Time
 
-// No trip has begun or ended, no command has been noted, and only running trips have new entries.
+// Each container has taken one step for each minute, and nothing else has happened.
 spec fn Yard.has_only_aged_since(self, earlier: Yard) -> Bool {
-  same_trips = every id: ContainerId {
-    @trips.row(id)?.number == earlier.trips.row(id)?.number
-      and @trips.row(id)?.start == earlier.trips.row(id)?.start
-  }
+  identical(@histories, earlier.histories)
+    and @extends_logs_of(earlier)
+    and every id: ContainerId { @has_aged(earlier, id, @now - earlier.now) }
+}
 
-  same_trips and identical(@histories, earlier.histories) and @extends_logs_of(earlier)
+spec fn Yard.has_aged(self, earlier: Yard, id: ContainerId, minutes: Int) -> Bool {
+  match (earlier.trips.row(id), @trips.row(id)) {
+    (some(trip), some(later)) => later.number == trip.number
+      and later.start == trip.start
+      and later.container == trip.container.after_minutes(minutes)
+    (none, none) => true
+    else => false
+  }
 }
 
 pub fn Yard.advance(edit self, minutes: Size) {
@@ -160,9 +170,13 @@ fn Yard.pass_minute(edit self) {
   @now += 1
   ids = @trips.all().keys()
   for done, id in ids {
-    invariant @has_only_aged_since(old self)
+    invariant identical(@histories, old @histories) and @extends_logs_of(old self)
 
     // The trips that are still to be run are a minute behind.
+    invariant every each: ContainerId {
+      @has_aged(old self, each, if ids[done..].has(each) { 0 } else { 1 })
+    }
+
     invariant if (old self).logs_are_exact() {
       every each: ContainerId {
         @log_is_exact(each, if ids[done..].has(each) { @now - 1 } else { @now })
