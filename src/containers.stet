@@ -17,6 +17,11 @@ pub type Door =
   | airing  // It has been asked to open, and stays locked until the air is fit to breathe.
   | open
 
+// What time alone can do to a door.
+spec fn Door.may_become(self, later: Door) -> Bool {
+  later == self or (self is :airing and later is :open)
+}
+
 pub type Container {
   pub readonly climate: Climate,
   pub readonly targets: Targets = Targets {},
@@ -55,6 +60,10 @@ pub fn Container.activity(self) -> Activity {
   // The unit runs whenever it has power and the door is shut.
   claim (result is :running(_, _)) == (@is_plugged_in and @door is not :open)
 
+  // The yard's air comes in by the door only once that's open, and until then by the vent.
+  claim (result is :door_open) == (@door is :open)
+  claim if @door is :airing and @is_plugged_in { result.vents() }
+
   match @door {
     :open => :door_open
     :locked | :airing if not @is_plugged_in => :sealed
@@ -68,8 +77,8 @@ pub fn Container.after_minute(self) -> Container {
   spec limit = @climate.load.freezing_limit
   claim if @climate.fruit >= limit and @climate.ambient >= limit { result.climate.fruit >= limit }
 
-  // The door never opens unless it was asked to.
-  claim if @door is :locked { result.door is :locked }
+  // The door never opens unless it was asked to, and a request never lapses.
+  claim @door.may_become(result.door)
 
   // Time changes nothing that was loaded or set, and never cuts or restores the power.
   claim result.climate.load == @climate.load and result.climate.ambient == @climate.ambient
@@ -88,6 +97,8 @@ pub fn Container.after_minute(self) -> Container {
 
 // Both the estimate and the yard's time are proved to follow this.
 pub spec fn Container.after_minutes(self, minutes: Int) -> Container {
+  claim @door.may_become(result.door)
+
   if minutes <= 0 { self } else { @after_minutes(minutes - 1).after_minute() }
 }
 

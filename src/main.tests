@@ -211,6 +211,32 @@ test "a stale container is aired out before its door opens" {
   })
 }
 
+test "a request to open outlasts other commands and a power failure" {
+  with_server(() => {
+    for request in ["LOAD C1 seq=1 kg=20000 fruit=0", "ADVANCE 600", "OPEN C1 seq=2"] {
+      tell(request)
+    }
+
+    for request in ["UNPLUG C1 seq=3", "SET C1 seq=4 target=1", "ADVANCE 700"] { tell(request) }
+    power_loss()
+    start([])
+    expect fields(ask("PLUG C1 seq=5"), "door vent") == "airing on"
+    tell("ADVANCE 760")
+    expect fields(ask("STATUS C1"), "door") == "open"
+  })
+}
+
+test "an OPEN that arrives again after CLOSE leaves the door locked" {
+  with_server(() => {
+    for request in ["LOAD C1 seq=1 kg=20000 fruit=0", "OPEN C1 seq=2", "CLOSE C1 seq=3"] {
+      tell(request)
+    }
+
+    expect ask("OPEN C1 seq=2") == "ERR out_of_order"
+    expect fields(ask("STATUS C1"), "door") == "locked"
+  })
+}
+
 // ## The trip log
 
 // Returns the named fields of each log entry in a reply.

@@ -111,3 +111,19 @@ spec fn Yard.follows_orders_since(self, earlier: Yard) -> Bool {
     }
   }
 }
+
+spec fn Yard.doors_wait_for_orders_since(self, earlier: Yard) -> Bool {
+  every id: ContainerId {
+    is_new = @last_sequence(id) != earlier.last_sequence(id)
+    command = @histories.row(id)?.last_order.command
+    match (earlier.door(id), @door(id)) {
+      (:locked, :airing | :open) => is_new and command is some(:open)
+      (:airing | :open, :locked) => is_new and command is some(:close | :end)
+      (:open, :airing) => false
+      else => true
+    }
+  }
+}
+
+// A container that isn't on a trip counts as locked, so no trip can begin unlocked.
+spec fn Yard.door(self, id: ContainerId) -> Door { @trips.row(id)?.container.door else :locked }

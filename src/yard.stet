@@ -5,7 +5,7 @@ import server/saved_state
 import server/store
 import ./air { Air }
 import ./cherries { Load }
-import ./containers { Container, Settings }
+import ./containers { Container, Door, Settings }
 import ./controller { Targets }
 import ./rejection { Rejection }
 import ./requests { Command, ContainerId, Order }
@@ -49,6 +49,9 @@ pub Yard is saved_state.Stored {
     // **The trip log** has exactly one entry per interval, and a trip ends with all of them.
     proved require if before.logs_are_exact() { after.logs_are_exact() }
     proved require if before.logs_are_exact() { after.continues_trips_of(before) }
+
+    // **The door** is unlocked only by OPEN, which stands until CLOSE or END.
+    proved require after.doors_wait_for_orders_since(before)
 
     // Only time and numbered commands change a container, and no number can be used again.
     proved require after.follows_orders_since(before)
