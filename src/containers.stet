@@ -97,7 +97,7 @@ pub fn Container.after_minute(self) -> Container {
 
 // Both the estimate and the yard's time are proved to follow this.
 pub spec fn Container.after_minutes(self, minutes: Int) -> Container {
-  claim @door.may_become(result.door)
+  claim @door.may_become(result.door) and result.climate.load == @climate.load
 
   if minutes <= 0 { self } else { @after_minutes(minutes - 1).after_minute() }
 }

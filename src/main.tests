@@ -257,6 +257,17 @@ test "the log has an entry for each interval since loading, plugged in or not" {
   })
 }
 
+test "each trip's log shows supply air at its own load's freezing limit, however hot the load" {
+  with_server(() => {
+    tell("LOAD C1 seq=1 kg=28000 fruit=50 ambient=50 freezing_limit=-3.99")
+    for request in ["ADVANCE 20", "END C1 seq=2"] { tell(request) }
+    tell("LOAD C1 seq=3 kg=28000 fruit=50 ambient=50 freezing_limit=-0.01")
+    for request in ["ADVANCE 40", "END C1 seq=4"] { tell(request) }
+    expect entries(ask("LOG C1 trip=1 after=0"), "min_supply") == ["-3.99", "-3.99"]
+    expect entries(ask("LOG C1 trip=2 after=0"), "min_supply") == ["-0.01", "-0.01"]
+  })
+}
+
 test "a status ends with the last hour's entries, and the whole log comes in pages" {
   with_server(() => {
     for request in ["LOAD C1 seq=1 kg=1 fruit=9", "LOAD C10 seq=1 kg=1 fruit=9", "ADVANCE 150"] {

@@ -43,6 +43,10 @@ pub fn Trip.pass_minute(edit self, now: Size) -> Entry? {
   // The container takes the same step that its estimate foresaw.
   claim @container == (old @container).after_minute()
 
+  // The minute is counted as it was spent. Otherwise a log could look safe by leaving things out.
+  claim (result?.tally else @tally).adds_minute(old @tally, old @container)
+  claim if result is some(entry) { @is_read_by(entry) and @tally == Tally {} }
+
   tally = @tally.with_minute_of(@container)
   @container = @container.after_minute()
   if tally.minutes < interval_minutes {
@@ -56,6 +60,8 @@ pub fn Trip.pass_minute(edit self, now: Size) -> Entry? {
 
 // The entry for an interval that's cut short by ending the trip, if any of it has passed.
 pub fn Trip.closing_entry(self, now: Size) -> Entry? {
+  claim if result is some(entry) { @is_read_by(entry) and entry.tally == @tally }
+
   if @tally.minutes > 0 { @entry(now, @tally) } else { none }
 }
 
@@ -77,4 +83,30 @@ fn Tally.with_minute_of(self, container: Container) -> Tally {
   }
 
   tally
+}
+
+// ## What the claims mean
+
+spec fn Trip.is_read_by(self, entry: Entry) -> Bool {
+  entry.fruit == @container.climate.fruit and entry.air == @container.climate.air
+}
+
+spec fn Tally.adds_minute(self, earlier: Tally, container: Container) -> Bool {
+  activity = container.activity()
+  has_coldest_supply = match (activity, earlier.coldest_supply) {
+    (:running(supply, _), some(coldest)) => @coldest_supply == min(supply, coldest)
+    (:running(supply, _), none) => @coldest_supply == supply
+    (_, coldest) => @coldest_supply == coldest
+  }
+
+  has_coldest_supply
+    and @minutes == earlier.minutes + 1
+    and @unplugged == earlier.unplugged + one_if(not container.is_plugged_in)
+    and @vented == earlier.vented + one_if(activity.vents())
+    and @scrubbed == earlier.scrubbed + one_if(activity.scrubs())
+    and @open == earlier.open + one_if(container.door is :open)
+}
+
+spec fn one_if(condition: Bool) -> Int {
+  if condition { 1 } else { 0 }
 }

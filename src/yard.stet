@@ -1,5 +1,5 @@
 // The yard's saved state, and the rules that every change to it has to follow.
-part log_rule, order_rule
+part log_rule, order_rule, supply_rule
 
 import server/saved_state
 import server/store
@@ -49,6 +49,9 @@ pub Yard is saved_state.Stored {
     // **The trip log** has exactly one entry per interval, and a trip ends with all of them.
     proved require if before.logs_are_exact() { after.logs_are_exact() }
     proved require if before.logs_are_exact() { after.continues_trips_of(before) }
+
+    // **Supply air** is never logged below the freezing limit of the trip's load.
+    proved require after.stays_within_limits_since(before)
 
     // **The door** is unlocked only by OPEN, which stands until CLOSE or END.
     proved require after.doors_wait_for_orders_since(before)
@@ -153,10 +156,12 @@ spec fn Yard.has_aged(self, earlier: Yard, id: ContainerId, minutes: Int) -> Boo
 pub fn Yard.advance(edit self, minutes: Size) {
   claim @now == old @now + minutes
   claim @has_only_aged_since(old self)
+  claim @stays_within_limits_since(old self)
 
   for done in 0..minutes {
     invariant @now == old @now + done
     invariant @has_only_aged_since(old self)
+    invariant @stays_within_limits_since(old self)
 
     // The logs are exact after every minute, and not just after the last.
     invariant if (old self).logs_are_exact() { @logs_are_exact() }
@@ -168,12 +173,14 @@ pub fn Yard.advance(edit self, minutes: Size) {
 fn Yard.pass_minute(edit self) {
   claim @now == old @now + 1
   claim @has_only_aged_since(old self)
+  claim @stays_within_limits_since(old self)
   claim if (old self).logs_are_exact() { @logs_are_exact() }
 
   @now += 1
   ids = @trips.all().keys()
   for done, id in ids {
     invariant identical(@histories, old @histories) and @extends_logs_of(old self)
+    invariant @stays_within_limits_since(old self)
 
     // The trips that are still to be run are a minute behind.
     invariant every each: ContainerId {
