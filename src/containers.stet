@@ -57,6 +57,9 @@ pub fn Container.activity(self) -> Activity {
   // **Supply air** is never commanded below the fruit's freezing limit.
   claim if result is :running(supply, _) { supply >= @climate.load.freezing_limit }
 
+  // Nor is it above the warm limit, however cold the load is.
+  claim if result is :running(supply, _) { supply <= @climate.load.warm_limit }
+
   // The unit runs whenever it has power and the door is shut.
   claim (result is :running(_, _)) == (@is_plugged_in and @door is not :open)
 
@@ -76,6 +79,12 @@ pub fn Container.after_minute(self) -> Container {
   // Only a freezing yard can take the fruit below its limit. The unit never does.
   spec limit = @climate.load.freezing_limit
   claim if @climate.fruit >= limit and @climate.ambient >= limit { result.climate.fruit >= limit }
+
+  // Whatever its targets, and however warm it is, a load that has power never suffocates.
+  claim if @is_plugged_in and @climate.air.oxygen >= 2 { result.climate.air.oxygen >= 2 }
+  claim if @is_plugged_in and @climate.air.carbon_dioxide <= 18 {
+    result.climate.air.carbon_dioxide <= 18
+  }
 
   // The door never opens unless it was asked to, and a request never lapses.
   claim @door.may_become(result.door)

@@ -27,6 +27,13 @@ pub fn estimate(container: Container) -> Estimate {
     not is_unharmed(unplugged_for(container, result.minutes + 1).climate)
   }
 
+  // It names a harm that the load really meets, or has met already.
+  spec harmed_at = if is_unharmed(container.climate) { result.minutes + 1 } else { 0 }
+  claim match result.hazard {
+    some(hazard) => suffers(unplugged_for(container, harmed_at).climate, hazard)
+    none => result.minutes == 10_080
+  }
+
   if hazard_in(container.climate) is some(hazard) { return Estimate { minutes: 0, hazard } }
 
   var future = container.unplugged()
@@ -56,6 +63,15 @@ spec fn is_unharmed(climate: Climate) -> Bool {
   climate.load.freezing_limit <= climate.fruit <= climate.load.warm_limit
     and climate.air.oxygen >= 2
     and climate.air.carbon_dioxide <= 18
+}
+
+spec fn suffers(climate: Climate, hazard: Hazard) -> Bool {
+  match hazard {
+    :too_warm => climate.fruit > climate.load.warm_limit
+    :too_cold => climate.fruit < climate.load.freezing_limit
+    :low_o2 => climate.air.oxygen < 2
+    :high_co2 => climate.air.carbon_dioxide > 18
+  }
 }
 
 spec fn unplugged_for(container: Container, minutes: Int) -> Container {
