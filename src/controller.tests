@@ -7,8 +7,13 @@ fn fresh_load(fruit: FruitTemperature, ambient: Ambient = 25) -> Climate {
 }
 
 // Returns whether the controller vents, and whether it scrubs.
-fn choice(climate: Climate, oxygen: Gas, carbon_dioxide: Gas) -> (Bool, Bool) {
-  activity = hold_targets(Climate { ..climate, air: Air { oxygen, carbon_dioxide } }, Targets {})
+fn choice(
+  climate: Climate,
+  oxygen: Gas,
+  carbon_dioxide: Gas,
+  targets: Targets = Targets {},
+) -> (Bool, Bool) {
+  activity = hold_targets(Climate { ..climate, air: Air { oxygen, carbon_dioxide } }, targets)
   (activity.vents(), activity.scrubs())
 }
 
@@ -19,6 +24,22 @@ test "a cold load is vented for oxygen, and scrubbed for carbon dioxide" {
   expect choice(fresh_load(0), 5, 13.1) == (true, true)
 }
 
+test "the vent and the scrubber start just past whichever targets were set" {
+  targets = Targets { oxygen: 10, carbon_dioxide: 3 }
+  expect choice(fresh_load(0), 10, 3, targets) == (false, false)
+  expect choice(fresh_load(0), 9.999999, 3, targets) == (true, false)
+  expect choice(fresh_load(0), 10, 3.000001, targets) == (false, true)
+  expect choice(fresh_load(0), 10, 4, targets) == (false, true)
+  expect choice(fresh_load(0), 10, 4.000001, targets) == (true, true)
+}
+
+test "a load counts as warm only when it's more than a degree over its target" {
+  targets = Targets { temperature: each(-1.5, 0, 3.25) }
+  edge = targets.temperature + 1
+  expect choice(fresh_load(edge), 4, 12.5, targets) == (true, true)
+  expect choice(fresh_load(edge + 0.000001), 4, 12.5, targets) == (false, false)
+}
+
 test "a warm load goes without fresh air for as long as that's safe" {
   expect choice(fresh_load(15), 3, 15) == (false, false)
   expect choice(fresh_load(15), 2.9, 15) == (true, false)
@@ -27,6 +48,18 @@ test "a warm load goes without fresh air for as long as that's safe" {
 
 test "a warm load gets its fresh air if the yard is colder" {
   expect choice(fresh_load(15, ambient: 5), 4.9, 12) == (true, false)
+}
+
+test "a colder yard gets a warm load its oxygen, but no scrubbing" {
+  expect choice(fresh_load(15, ambient: 15), 4.9, 15) == (false, false)
+  expect choice(fresh_load(15, ambient: 14.999999), 4.9, 15) == (true, false)
+}
+
+test "a frozen load is heated, by supply air at its warm limit and no warmer" {
+  frozen = fresh_load(-10, ambient: -20)
+  activity = hold_targets(frozen, Targets {})
+  expect activity is :running(supply, _) and supply == 5
+  expect frozen.after_minute(activity).fruit > -10
 }
 
 test "a hot load gets supply air at its freezing limit, and no colder" {
@@ -41,4 +74,42 @@ test "within ten days a load settles at its targets, and it stays there" {
     expect climate.fruit.abs() < 0.1
     expect 4.9 < climate.air.oxygen < 6 and climate.air.carbon_dioxide < 12.1
   }
+}
+
+// Returns each minute of a warm load's eleventh day.
+fn settled_day(targets: Targets, ambient: Ambient) -> List<Climate> {
+  var climate = fresh_load(15, ambient), day = List<Climate>()
+  for minute in 0..11 * 24 * 60 {
+    climate = climate.after_minute(hold_targets(climate, targets))
+    if minute >= 10 * 24 * 60 { day.push(climate) }
+  }
+
+  day
+}
+
+test "a load settles at other targets too" {
+  targets = each(
+    Targets { temperature: 2, oxygen: 3, carbon_dioxide: 15 },
+    Targets { temperature: 1, oxygen: 10, carbon_dioxide: 3 },
+    Targets { temperature: 4, oxygen: 15, carbon_dioxide: 5 },
+  )
+  day = settled_day(targets, ambient: each(-15, 35))
+  for climate in day {
+    expect (climate.fruit - targets.temperature).abs() < 0.1
+    expect targets.oxygen - 0.1 < climate.air.oxygen < targets.oxygen + 1
+    expect climate.air.carbon_dioxide < targets.carbon_dioxide + 0.1
+  }
+
+  // It isn't scrubbed further than was asked.
+  expect day.any(climate => climate.air.carbon_dioxide > targets.carbon_dioxide - 0.1)
+}
+
+test "a carbon dioxide target that's beyond the scrubber is held to within a point" {
+  day = settled_day(Targets { temperature: 4, carbon_dioxide: 0.5 }, ambient: 25)
+  expect day.all(climate => 1.4 < climate.air.carbon_dioxide < 1.51)
+}
+
+test "fresh air in the hottest yard costs cooling, but no more than a degree" {
+  day = settled_day(Targets { oxygen: 20, carbon_dioxide: 0.5 }, ambient: 50)
+  expect day.all(climate => 0.5 < climate.fruit < 1 and climate.air.oxygen > 19.9)
 }
