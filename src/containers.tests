@@ -57,3 +57,16 @@ test "closing withdraws a request to open" {
   container.wait(600)
   expect container.door is :locked and container.climate.air.oxygen < 6
 }
+
+test "without power only leaks freshen the air, which is enough if the fruit is too cold to breathe" {
+  var container = Container(Load { kilograms: 20_000 }, -20)
+  container.climate.ambient = -20
+  container.climate.air = Air { oxygen: 20.4, carbon_dioxide: 0.51 }
+  container.is_plugged_in = false
+  container.ask_to_open()
+  container.wait(60)
+  expect container.door is :airing
+
+  container.wait(600)
+  expect container.door is :open
+}

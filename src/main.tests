@@ -34,6 +34,8 @@ fn fields(reply: Str, names: Str) -> Text {
   values.join(" ")
 }
 
+fn number(reply: Str, name: Str) -> Int { fields(reply, name).to_int() else panic("not a number") }
+
 test "a reply repeats its request's tag" {
   with_server(() => {
     expect exchange("yard", "#a1 TIME\n") == "OK #a1 now=0\n"
@@ -196,6 +198,45 @@ test "whatever fails, a confirmed command is kept, and any other can be sent aga
   })
 }
 
+test "neither a repeat nor a poll confirms a command that isn't on disk yet" {
+  with_server(() => {
+    tell("LOAD C1 seq=1 kg=20000 fruit=0")
+    set_disk_fault(:slow(5s))
+    for client in ["first", "repeat"] {
+      udp_connect_to(client, 8090)
+      expect write_bytes(client, "#t UNPLUG C1 seq=2", 1s).bytes().is_empty()
+    }
+
+    expect fields(ask("STATUS C1"), "seq power") == "1 on"
+    expect write_bytes("repeat", "#t UNPLUG C1 seq=2", 30s).bytes().starts_with("OK ")
+    set_disk_fault(:ok)
+    power_loss()
+    start([])
+    expect fields(ask("STATUS C1", "later"), "seq power") == "2 off"
+  })
+}
+
+test "a command that can't be saved isn't confirmed, and can be sent again" {
+  with_server(() => {
+    tell("LOAD C1 seq=1 kg=20000 fruit=0")
+    set_disk_fault(:full)
+    expect ask("OPEN C1 seq=2") == "ERR down"
+    expect fields(ask("STATUS C1"), "seq door") == "1 locked"
+    set_disk_fault(:ok)
+    wait(10s)
+    expect fields(ask("OPEN C1 seq=2"), "seq door") == "2 open"
+  })
+}
+
+test "a copy of a refused command is carried out if it arrives when its number is next" {
+  with_server(() => {
+    tell("LOAD C1 seq=1 kg=20000 fruit=0")
+    expect ask("OPEN C1 seq=3") == "ERR out_of_order"
+    tell("UNPLUG C1 seq=2")
+    expect fields(ask("OPEN C1 seq=3"), "seq door") == "3 open"
+  })
+}
+
 // ## The door
 
 test "a stale container is aired out before its door opens" {
@@ -237,6 +278,46 @@ test "an OPEN that arrives again after CLOSE leaves the door locked" {
   })
 }
 
+test "a container can be unplugged with its door open, and its unit stays off until that's shut" {
+  with_server(() => {
+    for request in ["LOAD C1 seq=1 kg=20000 fruit=9", "OPEN C1 seq=2", "ADVANCE 5"] {
+      tell(request)
+    }
+
+    expect fields(ask("UNPLUG C1 seq=3"), "door power supply") == "open off off"
+    tell("ADVANCE 15")
+    expect fields(ask("PLUG C1 seq=4"), "door power supply") == "open on off"
+    tell("ADVANCE 22")
+    expect fields(ask("CLOSE C1 seq=5"), "door power supply") == "locked on -1.50"
+    tell("ADVANCE 30")
+    expect entries(ask("STATUS C1"), "open unplugged min_supply") == ["15 10 off", "7 0 -1.50"]
+  })
+}
+
+test "a trip can end with its door open or airing, and the next one starts locked" {
+  (door, minute, last_entry) = each(("open", 15, "19 4 4 0"), ("airing", 600, "604 4 0 4"))
+  with_server(() => {
+    for request in ["LOAD C1 seq=1 kg=20000 fruit=0", "ADVANCE {minute}", "OPEN C1 seq=2"] {
+      tell(request)
+    }
+
+    tell("ADVANCE {minute + 4}")
+    expect fields(ask("STATUS C1"), "door") == door
+    ended = ask("END C1 seq=3")
+    expect fields(ended, "ended") == "yes"
+    expect entries(ended, "end minutes open vented").last() == last_entry
+    expect fields(ask("LOAD C1 seq=4 kg=20000 fruit=0"), "trip door o2") == "2 locked 20.90"
+  })
+}
+
+// At minute 164 the carbon dioxide is at 0.5019%.
+test "a door stays locked on air that only looks fit once it's rounded" {
+  with_server(() => {
+    for request in ["LOAD C1 seq=1 kg=20000 fruit=0", "ADVANCE 164"] { tell(request) }
+    expect fields(ask("OPEN C1 seq=2"), "door co2") == "airing 0.50"
+  })
+}
+
 // ## The trip log
 
 // Returns the named fields of each log entry in a reply.
@@ -268,6 +349,17 @@ test "each trip's log shows supply air at its own load's freezing limit, however
   })
 }
 
+test "a container that's plugged in again within the minute logs no unplugged time" {
+  with_server(() => {
+    for request in ["LOAD C1 seq=1 kg=20000 fruit=9", "UNPLUG C1 seq=2", "PLUG C1 seq=3"] {
+      tell(request)
+    }
+
+    tell("ADVANCE 15")
+    expect entries(ask("STATUS C1"), "minutes unplugged") == ["15 0"]
+  })
+}
+
 test "a status ends with the last hour's entries, and the whole log comes in pages" {
   with_server(() => {
     for request in ["LOAD C1 seq=1 kg=1 fruit=9", "LOAD C10 seq=1 kg=1 fruit=9", "ADVANCE 150"] {
@@ -296,6 +388,21 @@ test "whatever fails while time passes, no entry is lost or repeated" {
   })
 }
 
+test "a trip that's ended while time passes is logged up to that minute, and no further" {
+  with_server(() => {
+    for request in ["LOAD C1 seq=1 kg=20000 fruit=9", "ADVANCE 5"] { tell(request) }
+    requests = ["ADVANCE 50", "END C1 seq=2", "END C1 seq=2"]
+    replies = simulate(only: [], () => tasks.map_index(3, i => ask(requests[i], "client-{i}")))
+    expect replies.all(reply => reply.starts_with("OK "))
+
+    // A repeat is answered with the time that it is by then.
+    ended_at = min(number(replies[1], "now"), number(replies[2], "now"))
+    tell("ADVANCE 90")
+    ends: List<Text> = [15, 30, 45].filter(end => end < ended_at).map(end => "{end}")
+    expect entries(ask("LOG C1 trip=1 after=0"), "end") == ends + ["{ended_at}"]
+  })
+}
+
 test "an ended trip keeps its log, down to its last few minutes" {
   with_server(() => {
     for request in ["LOAD C1 seq=1 kg=20000 fruit=9", "ADVANCE 20"] { tell(request) }
@@ -317,10 +424,39 @@ test "an ended trip keeps its log, down to its last few minutes" {
 test "an unplugged load reaches its limit just when the estimate said" {
   with_server(() => {
     tell("LOAD C1 seq=1 kg=20000 fruit=4 ambient=28")
-    minutes = fields(ask("UNPLUG C1 seq=2"), "safe_unplugged").to_int() else panic("not a number")
+    minutes = number(ask("UNPLUG C1 seq=2"), "safe_unplugged")
     tell("ADVANCE {minutes - 60}")
     expect fields(ask("STATUS C1"), "safe_unplugged") == "60"
     tell("ADVANCE {minutes}")
     expect fields(ask("STATUS C1"), "fruit safe_unplugged hazard") == "5.00 0 too_warm"
+  })
+}
+
+// By hand: 19.9 kW through the door and 0.7 kW of breathing add a degree in about 61 minutes.
+test "an open door shortens the estimate, and the load reaches its limit just when that said" {
+  with_server(() => {
+    for request in ["LOAD C1 seq=1 kg=20000 fruit=4 ambient=28", "OPEN C1 seq=2"] { tell(request) }
+    expect fields(ask("UNPLUG C1 seq=3"), "door safe_unplugged hazard") == "open 61 too_warm"
+    tell("ADVANCE 60")
+    expect fields(ask("STATUS C1"), "fruit safe_unplugged") == "4.98 1"
+    tell("ADVANCE 62")
+    expect fields(ask("STATUS C1"), "fruit safe_unplugged") == "5.01 0"
+  })
+}
+
+test "an unplugged load can't suffocate with its door open, but can while it waits to be aired" {
+  with_server(() => {
+    for id in ["open", "airing"] { tell("LOAD {id} seq=1 kg=20000 fruit=0 ambient=0") }
+    for request in ["OPEN open seq=2", "ADVANCE 600", "OPEN airing seq=2"] { tell(request) }
+    expect fields(ask("UNPLUG open seq=3"), "door safe_unplugged hazard") == "open 10080 none"
+    expect fields(ask("UNPLUG airing seq=3"), "door hazard") == "airing high_co2"
+  })
+}
+
+test "a load that came in too warm counts as safe once it has been cooled" {
+  with_server(() => {
+    expect fields(ask("LOAD C1 seq=1 kg=20000 fruit=6"), "safe_unplugged hazard") == "0 too_warm"
+    tell("ADVANCE 600")
+    expect number(ask("STATUS C1"), "safe_unplugged") > 0
   })
 }

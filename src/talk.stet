@@ -3,6 +3,7 @@ import error
 import net
 import tasks
 import server/rules
+import server/saved_state
 import server/store
 import ./protocol
 import ./rejection { Rejection }
@@ -57,6 +58,11 @@ fn reply_to(tag: Tag, request: Str) -> Text {
 }
 
 fn respond(request: Request) -> Text {
+  // **A command** is confirmed only after the store has saved a change that carried it out.
+  claim if succeeds and request is :order(id, order) {
+    yard.Yard.carry_out(id: id, order: order) returned _ and saved_state.Database.change returned _
+  }
+
   match request {
     :time => "now={database.state().now}"
     :advance(minute) => {
