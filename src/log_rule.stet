@@ -61,4 +61,15 @@ spec fn Yard.extends_logs_of(self, earlier: Yard) -> Bool {
   }
 }
 
+// The minute that `trip` has just been through is saved, in an entry if it ended an interval.
+spec fn Yard.records_minute_of(self, id: ContainerId, trip: Trip) -> Bool {
+  later = @trips.row(id) else return false
+  if trip.tally.minutes < 14 { return later.tally.adds_minute(trip.tally, trip.container) }
+
+  @log.row((id, trip.number, (@now - trip.start) / 15)) is some(entry)
+    and entry.tally.adds_minute(trip.tally, trip.container)
+    and later.is_read_by(entry)
+    and later.tally == Tally {}
+}
+
 spec fn Yard.trip_count(self, id: ContainerId) -> Int { @histories.row(id)?.trip_count else 0 }

@@ -16,6 +16,9 @@ pub data LogPage { id: ContainerId, trip: Size, entry_count: Int, entries: List<
 pub data Status { now: Size, sequence: Size, container: Container?, log: LogPage }
 
 pub fn status(state: Yard, id: ContainerId) -> Status {
+  // The door and the estimate that a client is told are those of the container that's saved.
+  claim if succeeds { result.container == state.trips.row(id)?.container }
+
   history = state.histories.get(id) else fail Rejection.missing
   older_entries = entry_count(state, id, history.trip_count) - entries_per_status
   Status {

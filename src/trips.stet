@@ -87,11 +87,11 @@ fn Tally.with_minute_of(self, container: Container) -> Tally {
 
 // ## What the claims mean
 
-spec fn Trip.is_read_by(self, entry: Entry) -> Bool {
+pub spec fn Trip.is_read_by(self, entry: Entry) -> Bool {
   entry.fruit == @container.climate.fruit and entry.air == @container.climate.air
 }
 
-spec fn Tally.adds_minute(self, earlier: Tally, container: Container) -> Bool {
+pub spec fn Tally.adds_minute(self, earlier: Tally, container: Container) -> Bool {
   activity = container.activity()
   has_coldest_supply = match (activity, earlier.coldest_supply) {
     (:running(supply, _), some(coldest)) => @coldest_supply == min(supply, coldest)

@@ -126,6 +126,13 @@ fn Yard.end_trip(edit self, id: ContainerId) {
     @is_logged_until(id, trip, @now)
   }
 
+  // Its last entry has the minutes that were left over, just as they were counted.
+  claim if (old @trips).row(id) is some(trip) and trip.tally.minutes > 0 {
+    @log.row((id, trip.number, (@now - trip.start) / 15 + 1)) is some(entry)
+      and entry.tally == trip.tally
+      and trip.is_read_by(entry)
+  }
+
   trip = @trips.get(id) else fail Rejection.empty
   if trip.closing_entry(@now) is some(entry) {
     @log.insert((id, trip.number, @whole_intervals(trip) + 1), entry)
@@ -175,6 +182,9 @@ fn Yard.pass_minute(edit self) {
   claim @has_only_aged_since(old self)
   claim @stays_within_limits_since(old self)
   claim if (old self).logs_are_exact() { @logs_are_exact() }
+  claim every id: ContainerId {
+    if (old @trips).row(id) is some(trip) { @records_minute_of(id, trip) }
+  }
 
   @now += 1
   ids = @trips.all().keys()
@@ -190,6 +200,17 @@ fn Yard.pass_minute(edit self) {
     invariant if (old self).logs_are_exact() {
       every each: ContainerId {
         @log_is_exact(each, if ids[done..].has(each) { @now - 1 } else { @now })
+      }
+    }
+
+    // The others have had their minute recorded.
+    invariant every each: ContainerId {
+      if (old @trips).row(each) is some(trip) {
+        if ids[done..].has(each) {
+          @trips.row(each) == trip
+        } else {
+          @records_minute_of(each, trip)
+        }
       }
     }
 
