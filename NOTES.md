@@ -7,12 +7,13 @@ The spec is a short brief, so these were decided without the owner.
 - **What is the freezing limit?** It depends on the fruit's sugar, so each load states its own. The default is -1.5 °C.
 - **How long is an interval?** Taken as 15 simulated minutes, counted from loading.
 - **When is an unplugged load no longer safe?** Taken as when the fruit is above its warm limit (5 °C by default) or below its freezing limit, or has under 2% oxygen or over 18% carbon dioxide.
+- **Should the log keep a trip's freezing limit?** It doesn't. The status shows it only until the trip ends, so an auditor who checks `min_supply` later needs the limit from the yard software's own records.
 - **Does the yard software run on another machine?** Assumed not. The server listens on loopback and has no sign-in. On an open network it would need one, and a defense against forged sender addresses.
 
 ## Rules that must always hold
 1. The door stays locked until the air inside is fit to breathe, and the air stays fit for as long as the door is open.
 2. Supply air is never commanded below the fruit's freezing limit, however warm the load is.
-3. The trip log has exactly one entry per interval, including those spent unplugged, and an entry never changes.
+3. The trip log has exactly one entry per interval, including those spent unplugged, and an entry never changes. A trip that has ended gains no more.
 4. A load that is unplugged for no longer than its estimate comes to no harm.
 5. A command that the network repeats or delays is never carried out twice, and never undoes a later one.
 6. A command that was answered with OK survives a crash.
@@ -21,12 +22,13 @@ The spec is a short brief, so these were decided without the owner.
 - The yard's time stands still while the server is down or can't save, and runs slower if the machine can't keep up. No minute is skipped.
 - The simulation moves in whole minutes, so a container that's unplugged and plugged in again within one logs no unplugged time.
 - A load counts as warm when it's over 1 °C above its target. Carbon dioxide may then rise to 15% whatever its target, and oxygen may fall to 3% unless it's colder outside than the fruit is.
-- The vent helps the scrubber once carbon dioxide is more than one point too high.
+- The vent helps the scrubber once carbon dioxide is more than one point too high. So a target that's too low for the scrubber alone is held only to within a point.
+- In a very hot yard the fruit may settle above its target, since supply air can't go below the freezing limit.
 - The unit heats as well as cools, and supply air is never above the load's warm limit.
 - The unit is off while the door is open.
-- Airing out needs power, and a hot load may have to cool first. A request to open waits for as long as that takes, until it's withdrawn.
+- Airing out needs power, apart from what leaks in, and a hot load may have to cool first. A request to open waits for as long as that takes, until it's withdrawn.
 - A trip can be ended, and a container unplugged, whatever its door is doing.
-- A refused command doesn't use up its number.
+- A refused command doesn't use up its number. So a delayed copy of it can still be carried out, until another command takes that number.
 - Fruit may be loaded outside its limits. Ice, humidity and lasting damage aren't modeled, so a load that's brought back within its limits counts as safe again.
 - Replies round to two places, but decisions use six, so a door can still be airing at `co2=0.50`.
 - At most 2,000 containers are on a trip at once. Logs are kept forever.

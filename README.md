@@ -73,17 +73,47 @@ All but `kg` may have two decimal places.
 
 - **air**, **cherries** and **physics** say what a minute does to a load, and **controller** chooses what the unit does about it.
 - **containers** adds the door and the plug, **trips** makes log entries, and **endurance** makes the estimate.
-- **yard** has the saved tables and the commands, **log_rule** defines an exact log, and **yard_clock** moves the time.
+- **yard** has the saved tables and the commands, and **yard_clock** moves the time. **log_rule**, **order_rule** and **supply_rule** define what every change to the yard is proved to keep.
 - **talk** handles each datagram, which **protocol** parses, **reports** reads the answer to, and **replies** words.
 
 ## What's proved
 
-- The door is only ever open while the air has at least 19.5% oxygen and at most 0.5% carbon dioxide. It's never still airing once the air is that good, and time alone never opens a door that nobody asked for.
-- Supply air is never commanded below the load's freezing limit. Fruit never drops below that limit unless it's colder than that outside.
-- While a trip runs, its saved log has exactly one entry for each interval that has passed, plugged in or not. Ending it logs the remaining minutes. No entry is ever changed or removed.
-- In the simulation, a safe load that's unplugged and left alone stays safe for every minute of its estimate. Unless that's a full week, it's unsafe a minute later. A load that's unsafe already gets 0.
-- A command changes nothing unless it has the container's next number, and one that succeeds uses that number up.
+**The door**
+- It's only ever open while the air has at least 19.5% oxygen and at most 0.5% carbon dioxide, and it's never still airing once the air is that good.
+- Only a new `OPEN` for that container unlocks it. The request stands, and an open door stays open, until `CLOSE` or `END`.
+- While it's airing and has power, the vent runs. That this gets the door open in the end is only tested.
 
-The proofs about the log and the commands assume that the store's tables work as documented.
+**The unit**
+- Supply air is never commanded below the load's freezing limit, or above its warm limit. Fruit never drops below its freezing limit unless it's colder than that outside.
+- While a load has power, its oxygen never falls below 2% and its carbon dioxide never rises above 18%, whatever its targets. Reaching those targets is only tested.
 
-The rest is only tested. That includes whether the physics is plausible, that the controller reaches its targets and airs a container out, the readings and counts in an entry, which hazard is named, parsing requests, that each command calls the right function, paging and wording replies, and that confirmed commands survive crashes and power failures.
+**The log**
+- A trip's saved log has exactly one entry for each interval that has passed, plugged in or not. Ending the trip logs the remaining minutes, and it never gains an entry after that. No entry is ever changed or removed.
+- Each minute is counted as it was spent, and an entry has the readings at its end.
+- An entry's `min_supply` is the coldest supply air that was commanded, and is never below the freezing limit of that trip's load.
+
+**The estimate**
+- A safe load that's unplugged and left alone stays safe for every minute of its estimate. Unless that's a full week, it meets the named hazard a minute later. A load that's unsafe already gets 0, and a hazard that it has.
+- The yard does what the estimate foresaw: `UNPLUG` leaves the container that the estimate starts from, and each minute of the yard takes every container through exactly one of the estimate's steps.
+
+**Commands**
+- Only time and numbered commands change a container. A command changes nothing unless it has the container's next number. One that succeeds uses that number up for good, and one that's refused changes nothing.
+- A command with the next number is accepted, unless the container is loaded (for `LOAD`) or empty (for the rest), the target is outside the load's limits, or the yard is full. A repeat of the last one succeeds too.
+- A command does just what it names. It leaves the other containers and the time alone, and during a trip it never changes the fruit, the air or the load's limits.
+- A command is confirmed only after a change that carried it out has returned from the store.
+
+The simulation of a container can't panic or overflow.
+
+### Where the proofs stop
+- They're about this simulation, and say nothing of a real container.
+- They begin with a request that has been parsed, and end with the values that a reply is worded from.
+- Those about the yard assume that the store works as documented. Those about the log's entries also assume that this program wrote all of the saved data, starting from an empty yard.
+
+### Checked at run time
+The store also refuses any change that edits or removes an entry, or adds one to a trip that isn't running. A container that's read from disk is checked against its ranges and the rule that its door is open only on fit air.
+
+### Only tested
+- Whether the physics is plausible, when the controller vents or scrubs, and that it reaches its targets and airs a container out.
+- Parsing requests, which error a refusal gives, and paging, rounding and wording replies.
+- The clock's speed, and that `ADVANCE` stops at the right minute.
+- That confirmed commands and log entries survive crashes, power failures and a full or slow disk, and that clients can act at the same time.
