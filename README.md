@@ -107,6 +107,7 @@ The simulation of a container can't panic or overflow.
 ### Where the proofs stop
 - They're about this simulation, and say nothing of a real container.
 - They begin with a request that has been parsed, and end with the values that a reply is worded from.
+- An entry's counts and `min_supply` are proved to be right one minute at a time. Their totals over an interval are tested too.
 - Those about the yard assume that the store works as documented. Those about the log's entries also assume that this program wrote all of the saved data, starting from an empty yard.
 
 ### Checked at run time
