@@ -100,6 +100,15 @@ test "as time passes the fruit cools, and the warmer load uses more oxygen" {
   })
 }
 
+// By hand: in stale air the fruit gives off about 4.5 kW, so 10 kW takes four degrees off in a day.
+test "a hot load is cooled in a yard that's a little colder, though it asks for fresh air" {
+  with_server(() => {
+    tell("LOAD C1 seq=1 kg=28000 fruit=33 ambient=30 target_o2=20")
+    tell("ADVANCE 1440")
+    expect fields(ask("STATUS C1"), "fruit").to_float() is some(fruit) and 28 < fruit < 30
+  })
+}
+
 test "time never goes back, or more than a day ahead" {
   with_server(() => {
     expect ask("ADVANCE 1441") == "ERR range"
