@@ -9,6 +9,34 @@ fn settled() -> Container {
   container
 }
 
+// Any load that LOAD accepts.
+data Shipment { load: Load, fruit: Ambient, ambient: Ambient, targets: Targets }
+  where load.freezing_limit <= targets.temperature <= load.warm_limit
+
+fn Shipment.loaded(self) -> Container {
+  Container {
+    climate: Climate { load: @load, ambient: @ambient, fruit: @fruit, air: outside_air },
+    targets: @targets,
+  }
+}
+
+// Only a heavy, hot load can give off more heat than the unit removes, so each shipment is tried as
+// one of those too.
+fn Shipment.at_field_heat(self) -> Shipment {
+  Shipment { ..self, load: Load { ..@load, kilograms: 28_000 }, fruit: 40 }
+}
+
+const fortnight = 14 * 24 * 60
+
+// By hand: supply air at 0 °C holds the fruit under 3 °C, against 4.8 kW in the hottest yard.
+test "a load with power is cooled within a fortnight, whatever its yard and its targets" (
+  shipment: Shipment,
+) {
+  var container = each(shipment, shipment.at_field_heat()).loaded()
+  container.wait(fortnight)
+  expect container.climate.fruit < max(shipment.targets.temperature + 1.1, 3)
+}
+
 test "the door opens at once on fresh air" {
   var container = Container(Load { kilograms: 20_000 }, 0)
   container.ask_to_open()
