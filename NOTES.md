@@ -21,7 +21,7 @@ The spec is a short brief, so these were decided without the owner.
 ## Other rules that a user would notice
 - The yard's time stands still while the server is down or can't save, and runs slower if the machine can't keep up. No minute is skipped.
 - The simulation moves in whole minutes, so a container that's unplugged and plugged in again within one logs no unplugged time.
-- A load counts as warm when it's over 1 °C above its target. Carbon dioxide may then rise to 15% whatever its target, and oxygen may fall to 3% unless it's colder outside than the fruit is.
+- A load counts as warm when it's over 1 °C above its target. Carbon dioxide may then rise to 15% and oxygen may fall to 3%, whatever their targets and however cold the yard is.
 - The vent helps the scrubber once carbon dioxide is more than one point too high. So a target that's too low for the scrubber alone is held only to within a point.
 - In a very hot yard the fruit may settle above its target, since supply air can't go below the freezing limit.
 - The unit heats as well as cools, and supply air is never above the load's warm limit.

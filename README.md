@@ -86,6 +86,7 @@ All but `kg` may have two decimal places.
 **The unit**
 - Supply air is never commanded below the load's freezing limit, or above its warm limit. Fruit never drops below its freezing limit unless it's colder than that outside.
 - While a load has power, its oxygen never falls below 2% and its carbon dioxide never rises above 18%, whatever its targets. Reaching those targets is only tested.
+- While its door is locked, a load that's over 1 °C above its target is vented only if oxygen is under 3% or carbon dioxide is over 16%. That this gets it cooled is only tested.
 
 **The log**
 - A trip's saved log has exactly one entry for each interval that has passed, plugged in or not. Ending the trip logs the remaining minutes, and it never gains an entry after that. No entry is ever changed or removed.

@@ -2,7 +2,8 @@
 //
 // Fresh air costs cooling twice over, since it brings in the yard's heat and lets the fruit breathe
 // faster. The scrubber gives off heat too. So while the load is warm, the controller lets the air
-// go as stale as is safe, and only holds the gas targets once there's cooling to spare.
+// go as stale as is safe, and only holds the gas targets once there's cooling to spare. That goes
+// for a cold yard too, where the vent takes out less heat than its oxygen lets the fruit make.
 must not panic
 
 import ./physics { Activity, Climate, Supply, Treatment }
@@ -56,10 +57,7 @@ fn run(climate: Climate, targets: Targets, treatment: Treatment) -> Activity {
 
 fn choose_treatment(climate: Climate, targets: Targets) -> Treatment {
   is_warm = climate.fruit > targets.temperature + temperature_slack
-
-  // If the yard is colder than the fruit, then fresh air helps to cool it.
-  saves_cooling = is_warm and climate.ambient >= climate.fruit
-  least_oxygen: Percent = if saves_cooling { oxygen_floor } else { targets.oxygen }
+  least_oxygen: Percent = if is_warm { oxygen_floor } else { targets.oxygen }
   most_carbon_dioxide: Percent = if is_warm {
     carbon_dioxide_ceiling
   } else {

@@ -46,13 +46,10 @@ test "a warm load goes without fresh air for as long as that's safe" {
   expect choice(fresh_load(15), 3, 15.1) == (false, true)
 }
 
-test "a warm load gets its fresh air if the yard is colder" {
-  expect choice(fresh_load(15, ambient: 5), 4.9, 12) == (true, false)
-}
-
-test "a colder yard gets a warm load its oxygen, but no scrubbing" {
-  expect choice(fresh_load(15, ambient: 15), 4.9, 15) == (false, false)
-  expect choice(fresh_load(15, ambient: 14.999999), 4.9, 15) == (true, false)
+test "a colder yard gets a warm load no more fresh air, and no scrubbing" {
+  warm = fresh_load(15, ambient: each(-20, 5, 14.999999, 15))
+  expect choice(warm, 4.9, each(12, 15)) == (false, false)
+  expect choice(warm, 2.9, 12) == (true, false)
 }
 
 test "a frozen load is heated, by supply air at its warm limit and no warmer" {
