@@ -261,6 +261,21 @@ test "a stale container is aired out before its door opens" {
   })
 }
 
+test "a load that's asked to open while it's hot is still cooled, and its door opens" {
+  with_server(() => {
+    for request in ["LOAD C1 seq=1 kg=28000 fruit=32 ambient=35", "ADVANCE 60", "OPEN C1 seq=2"] {
+      tell(request)
+    }
+
+    for day in 1..=2 { tell("ADVANCE {day * 1440}") }
+    status = ask("STATUS C1")
+    expect fields(status, "fruit").to_float() is some(fruit) and 23 < fruit < 25
+    expect fields(status, "door") == "airing"
+    for day in 3..=4 { tell("ADVANCE {day * 1440}") }
+    expect fields(ask("STATUS C1"), "door") == "open"
+  })
+}
+
 test "a request to open outlasts other commands and a power failure" {
   with_server(() => {
     for request in ["LOAD C1 seq=1 kg=20000 fruit=0", "ADVANCE 600", "OPEN C1 seq=2"] {
