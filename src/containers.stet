@@ -86,6 +86,11 @@ pub fn Container.after_minute(self) -> Container {
     result.climate.air.carbon_dioxide <= 18
   }
 
+  // Nor does fresh air that it could do without ever stop a hot load from cooling.
+  spec is_hot = @climate.fruit > max(@targets.temperature + 1, 10)
+  spec has_safe_air = @climate.air.oxygen >= 3 and @climate.air.carbon_dioxide <= 16
+  claim if is_hot and has_safe_air and @activity().vents() { result.climate.fruit < @climate.fruit }
+
   // The door never opens unless it was asked to, and a request never lapses.
   claim @door.may_become(result.door)
 

@@ -78,6 +78,20 @@ test "a hot load outbreathes the vent, so its door waits for it to cool" {
   expect container.door is :open
 }
 
+// A load that's held above 19 °C may breathe too fast ever to be aired, so it only has to be
+// cooled.
+test "a load with power that's asked to open is cooled until it can be aired, and then opens" (
+  shipment: Shipment,
+  minutes_shut: u8,
+) {
+  var container = each(shipment, shipment.at_field_heat()).loaded()
+  container.wait(minutes_shut)
+  container.ask_to_open()
+  container.wait(fortnight)
+  target = shipment.targets.temperature
+  expect container.door is :open or (target > 19 and container.climate.fruit < target + 1.1)
+}
+
 test "closing withdraws a request to open" {
   var container = settled()
   container.ask_to_open()
