@@ -26,7 +26,7 @@ The spec is a short brief, so these were decided without the owner.
 - In a very hot yard the fruit may settle above its target, since supply air can't go below the freezing limit.
 - The unit heats as well as cools, and supply air is never above the load's warm limit.
 - The unit is off while the door is open.
-- Airing out needs power, apart from what leaks in, and a hot load may have to cool first. A request to open waits for as long as that takes, until it's withdrawn.
+- Airing out needs power, apart from what leaks in. A warm load that breathes much faster than the vent can clear (28 t does above about 21 °C) is cooled first, and shows `door=airing vent=off` meanwhile. A request to open waits for as long as that takes, until it's withdrawn.
 - A trip can be ended, and a container unplugged, whatever its door is doing.
 - A refused command doesn't use up its number. So a delayed copy of it can still be carried out, until another command takes that number.
 - Fruit may be loaded outside its limits. Ice, humidity and lasting damage aren't modeled, so a load that's brought back within its limits counts as safe again.

@@ -81,12 +81,13 @@ All but `kg` may have two decimal places.
 **The door**
 - It's only ever open while the air has at least 19.5% oxygen and at most 0.5% carbon dioxide, and it's never still airing once the air is that good.
 - Only a new `OPEN` for that container unlocks it. The request stands, and an open door stays open, until `CLOSE` or `END`.
-- While it's airing and has power, the vent runs. That this gets the door open in the end is only tested.
+- While it's airing and has power, the vent runs, unless the fruit is above 20 °C and over 1 °C above its target, when it may be cooled first. That this gets the door open in the end is only tested.
 
 **The unit**
 - Supply air is never commanded below the load's freezing limit, or above its warm limit. Fruit never drops below its freezing limit unless it's colder than that outside.
 - While a load has power, its oxygen never falls below 2% and its carbon dioxide never rises above 18%, whatever its targets. Reaching those targets is only tested.
-- While its door is locked, a load that's over 1 °C above its target is vented only if oxygen is under 3% or carbon dioxide is over 16%. That this gets it cooled is only tested.
+- A warm load, which is one that's over 1 °C above its target, is vented only to air it out or because it needs air: oxygen is under 3%, or carbon dioxide is over 16%.
+- A warm load above 10 °C gets colder in every minute that it's vented without needing air. That every load with power is cooled in the end is only tested.
 
 **The log**
 - A trip's saved log has exactly one entry for each interval that has passed, plugged in or not. Ending the trip logs the remaining minutes, and it never gains an entry after that. No entry is ever changed or removed.

@@ -17,7 +17,12 @@ pub type Share = Int where 0 <= it <= whole
 pub const whole = 1_000_000
 
 // These are the usual workplace limits.
-pub fn Air.is_breathable(self) -> Bool { @oxygen >= 19.5 and @carbon_dioxide <= 0.5 }
+const min_breathable_oxygen: Percent = 19.5
+pub const max_breathable_carbon_dioxide: Percent = 0.5
+
+pub fn Air.is_breathable(self) -> Bool {
+  @oxygen >= min_breathable_oxygen and @carbon_dioxide <= max_breathable_carbon_dioxide
+}
 
 pub fn Air.after_breathing(self, oxygen_used: Percent) -> Air {
   require 0 <= oxygen_used <= @oxygen

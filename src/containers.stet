@@ -63,9 +63,13 @@ pub fn Container.activity(self) -> Activity {
   // The unit runs whenever it has power and the door is shut.
   claim (result is :running(_, _)) == (@is_plugged_in and @door is not :open)
 
-  // The yard's air comes in by the door only once that's open, and until then by the vent.
+  // The yard's air comes in by the door only once that's open.
   claim (result is :door_open) == (@door is :open)
-  claim if @door is :airing and @is_plugged_in { result.vents() }
+
+  // Only a hot load that's being cooled ever has to wait for the vent.
+  claim if @door is :airing and @is_plugged_in and not result.vents() {
+    @climate.fruit > max(@targets.temperature + 1, 20) and @climate.outbreathes_vent()
+  }
 
   match @door {
     :open => :door_open

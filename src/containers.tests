@@ -92,6 +92,22 @@ test "a load with power that's asked to open is cooled until it can be aired, an
   expect container.door is :open or (target > 19 and container.climate.fruit < target + 1.1)
 }
 
+// By hand: the vent carries off 11.5 L a minute, and 28 t makes a tenth more than that at 20.7 °C.
+test "a hot load's vent waits until the fruit is cool enough for it to work" {
+  var container = Container(Load { kilograms: 28_000 }, 22)
+  container.wait(60)
+  container.ask_to_open()
+  while container.climate.fruit > 20.8 {
+    expect not container.activity().vents()
+    container.wait(1)
+  }
+
+  container.wait(60)
+  expect container.activity().vents()
+  container.wait(6 * 60)
+  expect container.door is :open
+}
+
 test "closing withdraws a request to open" {
   var container = settled()
   container.ask_to_open()

@@ -48,6 +48,12 @@ pub fn hold_targets(climate: Climate, targets: Targets) -> Activity {
 
 // Flushes the container with fresh air so that its door can open, and keeps cooling meanwhile.
 pub fn air_out(climate: Climate, targets: Targets) -> Activity {
+  // This load is cooled first. Fresh air couldn't open its door yet, and could make it give off
+  // more heat than the unit removes.
+  if is_warm(climate, targets) and climate.outbreathes_vent() {
+    return hold_targets(climate, targets)
+  }
+
   run(climate, targets, Treatment { vents: true, scrubs: false })
 }
 
@@ -55,10 +61,14 @@ fn run(climate: Climate, targets: Targets, treatment: Treatment) -> Activity {
   :running(choose_supply(climate, targets.temperature, treatment), treatment)
 }
 
+fn is_warm(climate: Climate, targets: Targets) -> Bool {
+  climate.fruit > targets.temperature + temperature_slack
+}
+
 fn choose_treatment(climate: Climate, targets: Targets) -> Treatment {
-  is_warm = climate.fruit > targets.temperature + temperature_slack
-  least_oxygen: Percent = if is_warm { oxygen_floor } else { targets.oxygen }
-  most_carbon_dioxide: Percent = if is_warm {
+  saves_cooling = is_warm(climate, targets)
+  least_oxygen: Percent = if saves_cooling { oxygen_floor } else { targets.oxygen }
+  most_carbon_dioxide: Percent = if saves_cooling {
     carbon_dioxide_ceiling
   } else {
     targets.carbon_dioxide

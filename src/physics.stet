@@ -4,7 +4,7 @@
 // which is what watts per degree come to when they're multiplied by a Celsius's units.
 must not panic
 
-import ./air { Air, Share, whole }
+import ./air { Air, max_breathable_carbon_dioxide, outside_air, Share, whole }
 import ./cherries { FruitTemperature, Load }
 import ./units { Ambient, Celsius, Percent }
 
@@ -84,6 +84,15 @@ fn Climate.supplied_heat(self, supply: Supply) -> Int {
 }
 
 // ## Gases
+
+// Whether the fruit, given fresh air, would make well over the carbon dioxide that the vent can
+// carry off in air that's fit to breathe. A tenth too much is cooled away in the hours that airing
+// takes.
+pub fn Climate.outbreathes_vent(self) -> Bool {
+  headroom = max_breathable_carbon_dioxide - outside_air.carbon_dioxide
+  carried_off = Opening.vent.liters_per_minute * headroom.units / 100
+  Climate { ..self, air: outside_air }.oxygen_demand() > carried_off + carried_off / 10
+}
 
 fn Climate.air_after_minute(self, activity: Activity) -> Air {
   // A microliter per liter is a hundred of a Percent's units.
