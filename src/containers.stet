@@ -66,6 +66,11 @@ pub fn Container.activity(self) -> Activity {
   // The yard's air comes in by the door only once that's open.
   claim (result is :door_open) == (@door is :open)
 
+  // Whatever the yard is like, a warm load that's locked gets only the fresh air that it needs.
+  claim if @door is :locked and @climate.fruit > @targets.temperature + 1 and result.vents() {
+    @climate.air.oxygen < 3 or @climate.air.carbon_dioxide > 16
+  }
+
   // Only a hot load that's being cooled ever has to wait for the vent.
   claim if @door is :airing and @is_plugged_in and not result.vents() {
     @climate.fruit > max(@targets.temperature + 1, 20) and @climate.outbreathes_vent()

@@ -38,11 +38,6 @@ pub fn hold_targets(climate: Climate, targets: Targets) -> Activity {
   // However badly the load needs cooling, it's never left to suffocate.
   claim if climate.air.oxygen < 3 or climate.air.carbon_dioxide > 16 { result.vents() }
 
-  // Until then, a warm load gives up none of its cooling for fresh air, whatever the yard is like.
-  claim if climate.fruit > targets.temperature + 1 and result.vents() {
-    climate.air.oxygen < 3 or climate.air.carbon_dioxide > 16
-  }
-
   run(climate, targets, choose_treatment(climate, targets))
 }
 
