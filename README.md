@@ -48,7 +48,7 @@ A request is one datagram of text, of up to 1,400 bytes, which begins with `#` a
 | `CLOSE id seq=N` | Locks the door, or withdraws the request to open it. |
 | `END id seq=N` | Ends the trip. Its log is kept, and the status says `ended=yes`. |
 
-`seq` numbers each container's commands from 1, across all of its trips, and the status shows the last one used. A command is answered with the status once it's on disk. If no reply comes, send the same request again, which is always safe.
+`seq` numbers each container's commands from 1, across all of its trips, and the status shows the last one used. A command is answered with the status once it's on disk. If no reply comes, send the same request again, which is always safe. A refused command doesn't use up its number, so a delayed copy of one that was sent too early can still be carried out. To avoid that, wait for a command's OK before you send the next number.
 
 | Field | Meaning | Range | Default |
 |-|-|-|-|
@@ -116,7 +116,7 @@ The simulation of a container can't panic or overflow.
 The store also refuses any change that edits or removes an entry, or adds one to a trip that isn't running. A container that's read from disk is checked against its ranges and the rule that its door is open only on fit air.
 
 ### Only tested
-- Whether the physics is plausible, when the controller vents or scrubs, and that it reaches its targets and airs a container out.
+- Whether the physics is plausible, when the controller scrubs, when it vents to hold a gas target, and that it cools a load, reaches its targets and airs a container out.
 - Parsing requests, which error a refusal gives, and paging, rounding and wording replies.
 - The clock's speed, and that `ADVANCE` stops at the right minute.
 - That confirmed commands and log entries survive crashes, power failures and a full or slow disk, and that clients can act at the same time.
