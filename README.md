@@ -50,6 +50,8 @@ A request is one datagram of text, of up to 1,400 bytes, which begins with `#` a
 
 `seq` numbers each container's commands from 1, across all of its trips, and the status shows the last one used. A command is answered with the status once it's on disk. If no reply comes, send the same request again, which is always safe. A refused command doesn't use up its number, so a delayed copy of one that was sent too early can still be carried out. To avoid that, wait for a command's OK before you send the next number.
 
+**`END` tells nobody that the air is fit.** It doesn't wait for the door, so only `door=open` says that it's safe to go in. `LOAD` stands for a container that has been aired and packed afresh, which is why it starts with fresh air.
+
 | Field | Meaning | Range | Default |
 |-|-|-|-|
 | `kg` | The load's weight | 1 to 28000 | |
