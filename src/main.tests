@@ -149,6 +149,35 @@ test "time stands still while the disk is full, and polls are still answered" {
   })
 }
 
+// ## Gas targets and cooling
+
+// Returns the readings of the container that a request loads, a fortnight later.
+fn readings_after_fortnight(id: Str, load: Str) -> Text {
+  tell("LOAD {id} seq=1 {load}")
+  for day in 1..=14 { tell("ADVANCE {day * 1440}") }
+  fields(ask("STATUS {id}"), "fruit o2 co2")
+}
+
+test "a load whose target is its freezing limit gets its gas targets" {
+  with_server(() => {
+    load = "kg=20000 fruit=0 target=-1.5 ambient=30 target_co2=5 target_o2=10"
+    expect readings_after_fortnight("A", load) == "-0.36 10.29 5.00"
+  })
+}
+
+test "so does one whose freezing limit isn't the default" {
+  with_server(() => {
+    load = "kg=20000 fruit=0 target=-1 freezing_limit=-1 ambient=28 target_co2=5 target_o2=10"
+    expect readings_after_fortnight("A2", load) == "0.09 10.44 4.89"
+  })
+}
+
+test "a load with the default targets settles at them" {
+  with_server(() => {
+    expect readings_after_fortnight("E", "kg=20000 fruit=4 ambient=28") == "0.00 5.13 11.99"
+  })
+}
+
 // ## Commands
 
 test "targets can be changed, but not to outside the load's limits" {
