@@ -6,7 +6,7 @@ import json { Json }
 import ./air { Air, outside_air }
 import ./cherries { Load }
 import ./controller { TargetCarbonDioxide, TargetOxygen, Targets, TargetTemperature }
-import ./physics { Activity, Climate }
+import ./physics { Activity, Climate, Treatment }
 import ./rejection { Rejection }
 import ./units { Ambient }
 
@@ -71,6 +71,11 @@ pub fn Container.activity(self) -> Activity {
     @climate.air.oxygen < 3 or @climate.air.carbon_dioxide > 16
   }
 
+  // Any other locked load with power is vented and scrubbed just as its gas targets call for.
+  claim if @door is :locked and @is_plugged_in and not @counts_as_warm() {
+    result is :running(_, treatment) and treatment == @treatment_for_gas_targets()
+  }
+
   // Only a hot load that's being cooled ever has to wait for the vent.
   claim if @door is :airing and @is_plugged_in and not result.vents() {
     @climate.fruit > max(@targets.temperature + 1, 20) and @climate.outbreathes_vent()
@@ -81,6 +86,18 @@ pub fn Container.activity(self) -> Activity {
     :locked | :airing if not @is_plugged_in => :sealed
     :locked => controller.hold_targets(@climate, @targets)
     :airing => controller.air_out(@climate, @targets)
+  }
+}
+
+spec fn Container.counts_as_warm(self) -> Bool {
+  @climate.fruit > @targets.temperature + 1 and @climate.fruit > @climate.load.freezing_limit + 2.5
+}
+
+spec fn Container.treatment_for_gas_targets(self) -> Treatment {
+  Air { oxygen, carbon_dioxide } = @climate.air
+  Treatment {
+    vents: oxygen < @targets.oxygen or carbon_dioxide > @targets.carbon_dioxide + 1,
+    scrubs: carbon_dioxide > @targets.carbon_dioxide,
   }
 }
 

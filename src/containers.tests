@@ -37,6 +37,31 @@ test "a load with power is cooled within a fortnight, whatever its yard and its 
   expect container.climate.fruit < max(shipment.targets.temperature + 1.1, 3)
 }
 
+// Any load that's kept between its freezing limit and 5 °C, in a yard of up to 40 °C.
+data ChilledShipment { shipment: Shipment }
+  where shipment.targets.temperature <= 5 and shipment.ambient <= 40
+
+// By hand: 28 t in fresh air, with the scrubber on, gains under 3.8 kW in such a yard. Supply air
+// that's 2.5 °C colder than the fruit removes 4 kW, so there's cooling to spare.
+test "a chilled load gets its gas targets, however cold its target" (chilled: ChilledShipment) {
+  var container = chilled.shipment.loaded()
+
+  // Each is also tried at its coldest target in the hottest yard, which is the hardest case.
+  if each(false, true) {
+    container.targets.temperature = container.climate.load.freezing_limit
+    container.climate.ambient = 40
+  }
+
+  container.climate.fruit = container.targets.temperature
+  container.climate.load.warm_limit = 30  // This keeps the warm limit from costing it any air.
+
+  for _ in 0..fortnight {
+    container.wait(1)
+    expect container.climate.air.oxygen > container.targets.oxygen - 0.1
+    expect container.climate.air.carbon_dioxide < container.targets.carbon_dioxide + 1.1
+  }
+}
+
 test "the door opens at once on fresh air" {
   var container = Container(Load { kilograms: 20_000 }, 0)
   container.ask_to_open()
