@@ -2,7 +2,6 @@
 
 ## Open questions
 - **Should the load's warm limit outrank its gas targets?** It doesn't: only being 1 °C over the target does. So with `target=0 warm_limit=0.5`, in a 35 °C yard, a request for fresh air holds 28 t at 1 °C, where the default gas targets leave it at 0.25 °C.
-- **Should a load that can't reach its target keep its gas targets?** It doesn't, if it stays 1 °C over. With `target=-1.5` in a 30 °C yard, 20 t sits at -0.5 °C with about 3% oxygen and 15% carbon dioxide for the whole trip, whatever was asked for.
 
 ## Rules that must always hold
 1. The door stays locked until the air inside is fit to breathe, and the air stays fit for as long as the door is open.
@@ -23,7 +22,7 @@
 - A refusal isn't final. A command that was refused as early is still one that the client sent, under that number, so a delayed copy of it is carried out if that number is next. So is a copy of a `LOAD` that was refused as `full`, once there's room.
 - The yard's time stands still while the server is down or can't save, and runs slower if the machine can't keep up. No minute is skipped.
 - The simulation moves in whole minutes, so a container that's unplugged and plugged in again within one logs no unplugged time.
-- A load counts as warm when it's over 1 °C above its target. Carbon dioxide may then rise to 15% and oxygen may fall to 3%, whatever their targets and however cold the yard is.
+- A load counts as warm when its fruit is both over 1 °C above its target and over 2.5 °C above its freezing limit. Carbon dioxide may then rise to 15% and oxygen may fall to 3%, whatever their targets and however cold the yard is.
 - The vent helps the scrubber once carbon dioxide is more than one point too high. So a target that's too low for the scrubber alone is held only to within a point.
 - In a hot yard, or with a target near the freezing limit, the fruit may settle above its target, since supply air can't go below the freezing limit.
 - The unit heats as well as cools, and supply air is never above the load's warm limit. That holds even if the load then freezes, as a small one with very close limits can in a yard at -20 °C.

@@ -67,7 +67,7 @@ pub fn Container.activity(self) -> Activity {
   claim (result is :door_open) == (@door is :open)
 
   // Whatever the yard is like, a warm load that's locked gets only the fresh air that it needs.
-  claim if @door is :locked and @climate.fruit > @targets.temperature + 1 and result.vents() {
+  claim if @door is :locked and @counts_as_warm() and result.vents() {
     @climate.air.oxygen < 3 or @climate.air.carbon_dioxide > 16
   }
 

@@ -19,6 +19,10 @@ const scrubber_slack: Percent = 1
 // How far above its target the fruit may be, and still count as cooled.
 const temperature_slack: Celsius = 1
 
+// The same, above its freezing limit. Supply air can't go below that, so in a hot yard the fruit
+// may stay this far over it, whatever its target is.
+const freezing_slack: Celsius = 2.5
+
 // Degrees of colder supply air, for each degree that the fruit is too warm.
 const gain = 4
 
@@ -58,6 +62,7 @@ fn run(climate: Climate, targets: Targets, treatment: Treatment) -> Activity {
 
 fn is_warm(climate: Climate, targets: Targets) -> Bool {
   climate.fruit > targets.temperature + temperature_slack
+    and climate.fruit > climate.load.freezing_limit + freezing_slack
 }
 
 fn choose_treatment(climate: Climate, targets: Targets) -> Treatment {

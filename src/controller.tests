@@ -1,5 +1,5 @@
 import ./air { Air, Gas, outside_air }
-import ./cherries { FruitTemperature, Load }
+import ./cherries { FreezingLimit, FruitTemperature, Load }
 import ./units { Ambient }
 
 fn fresh_load(fruit: FruitTemperature, ambient: Ambient = 25) -> Climate {
@@ -33,11 +33,23 @@ test "the vent and the scrubber start just past whichever targets were set" {
   expect choice(fresh_load(0), 10, 4.000001, targets) == (true, true)
 }
 
-test "a load counts as warm only when it's more than a degree over its target" {
-  targets = Targets { temperature: each(-1.5, 0, 3.25) }
-  edge = targets.temperature + 1
-  expect choice(fresh_load(edge), 4, 12.5, targets) == (true, true)
-  expect choice(fresh_load(edge + 0.000001), 4, 12.5, targets) == (false, false)
+table Threshold  | freezing_limit: FreezingLimit | target: TargetTemperature | edge: Ambient {
+  defaults       | -1.5                          | 0                         | 1
+  mild_target    | -1.5                          | 3.25                      | 4.25
+  coldest_target | -1.5                          | -1.5                      | 1
+  sweet_fruit    | -4                            | -2                        | -1
+  tart_fruit     | 0                             | 1                         | 2.5
+}
+
+test "a load is warm only when it's over 1 °C above its target and 2.5 °C above freezing" {
+  threshold = each(Threshold.all)
+  targets = Targets { temperature: threshold.target }
+  var climate = fresh_load(threshold.edge)
+  climate.load.freezing_limit = threshold.freezing_limit
+  expect choice(climate, 4, 12.5, targets) == (true, true)
+
+  climate.fruit += 0.000001
+  expect choice(climate, 4, 12.5, targets) == (false, false)
 }
 
 test "a warm load goes without fresh air for as long as that's safe" {
