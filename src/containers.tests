@@ -62,6 +62,15 @@ test "a chilled load gets its gas targets, however cold its target" (chilled: Ch
   }
 }
 
+test "a load that asks for fresh air in a hot yard is never above its tight warm limit" {
+  var container = Container(Load { kilograms: 28_000, warm_limit: 0.5 }, 0)
+  container.set(Settings { ambient: 35, oxygen: 20, carbon_dioxide: 0.5 })
+  for _ in 0..fortnight {
+    container.wait(1)
+    expect container.climate.fruit <= 0.5
+  }
+}
+
 test "the door opens at once on fresh air" {
   var container = Container(Load { kilograms: 20_000 }, 0)
   container.ask_to_open()

@@ -172,6 +172,24 @@ test "so does one whose freezing limit isn't the default" {
   })
 }
 
+test "gas targets don't hold fruit above its warm limit, but get the cooling that's to spare" {
+  with_server(() => {
+    load = "kg=28000 fruit=0 warm_limit=0.5 ambient=35 target_o2=20 target_co2=0.5"
+    [fruit, oxygen, carbon_dioxide] =
+      readings_after_fortnight("B", load).words().list()[..] else panic("there are three readings")
+    expect fruit == "0.50"
+    expect oxygen.to_float() is some(percent) and percent >= 19.9
+    expect carbon_dioxide.to_float() is some(percent) and percent <= 0.7
+  })
+}
+
+test "a load whose target is its warm limit gets its gas targets" {
+  with_server(() => {
+    load = "kg=20000 fruit=6 target=5 ambient=30 target_co2=5 target_o2=10"
+    expect readings_after_fortnight("D", load) == "5.00 10.12 5.00"
+  })
+}
+
 test "a load with the default targets settles at them" {
   with_server(() => {
     expect readings_after_fortnight("E", "kg=20000 fruit=4 ambient=28") == "0.00 5.13 11.99"
