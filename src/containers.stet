@@ -117,6 +117,14 @@ pub fn Container.after_minute(self) -> Container {
   spec has_safe_air = @climate.air.oxygen >= 3 and @climate.air.carbon_dioxide <= 16
   claim if is_hot and has_safe_air and @activity().vents() { result.climate.fruit < @climate.fruit }
 
+  // **The warm limit** comes before the gas targets. In a minute that leaves a locked load too
+  // warm, it's vented or scrubbed only if it needs that, unless it's all but at its target.
+  claim if @door is :locked
+      and result.climate.fruit > max(@climate.load.warm_limit, @targets.temperature + 0.01) {
+    (not @activity().vents() or not has_safe_air)
+      and (not @activity().scrubs() or @climate.air.carbon_dioxide > 15)
+  }
+
   // The door never opens unless it was asked to, and a request never lapses.
   claim @door.may_become(result.door)
 
