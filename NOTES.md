@@ -1,7 +1,7 @@
 # Notes
 
 ## Open questions
-- **Should the load's warm limit outrank its gas targets?** It doesn't: only being 1 °C over the target does. So with `target=0 warm_limit=0.5`, in a 35 °C yard, a request for fresh air holds 28 t at 1 °C, where the default gas targets leave it at 0.25 °C.
+None.
 
 ## Rules that must always hold
 1. The door stays locked until the air inside is fit to breathe, and the air stays fit for as long as the door is open.
@@ -11,6 +11,8 @@
 5. A command that the network repeats or delays is never carried out twice, and never undoes one with a higher number.
 6. A command that was answered with OK survives a crash.
 7. The limits that a trip's log shows are those that it was loaded with, for good.
+8. A locked load is never vented or scrubbed just for a gas target in a minute that leaves its fruit above its warm limit, unless it's within 0.01 °C of its target.
+9. A load with power never suffocates.
 
 ## Other rules that a user would notice
 - Air is fit to breathe when it has at least 19.5% oxygen and at most 0.5% carbon dioxide.
@@ -22,7 +24,8 @@
 - A refusal isn't final. A command that was refused as early is still one that the client sent, under that number, so a delayed copy of it is carried out if that number is next. So is a copy of a `LOAD` that was refused as `full`, once there's room.
 - The yard's time stands still while the server is down or can't save, and runs slower if the machine can't keep up. No minute is skipped.
 - The simulation moves in whole minutes, so a container that's unplugged and plugged in again within one logs no unplugged time.
-- A load counts as warm when its fruit is both over 1 °C above its target and over 2.5 °C above its freezing limit. Carbon dioxide may then rise to 15% and oxygen may fall to 3%, whatever their targets and however cold the yard is.
+- A load counts as warm when its fruit is both over 1 °C above its target and over 2.5 °C above its freezing limit. A locked load also counts as warm in any minute in which holding its gas targets would leave its fruit both above its warm limit and over 0.01 °C above its target.
+- While a load counts as warm, carbon dioxide may rise to 15% and oxygen may fall to 3%, whatever their targets and however cold the yard is.
 - The vent helps the scrubber once carbon dioxide is more than one point too high. So a target that's too low for the scrubber alone is held only to within a point.
 - In a hot yard, or with a target near the freezing limit, the fruit may settle above its target, since supply air can't go below the freezing limit.
 - The unit heats as well as cools, and supply air is never above the load's warm limit. That holds even if the load then freezes, as a small one with very close limits can in a yard at -20 °C.

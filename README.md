@@ -88,10 +88,11 @@ All but `kg` may have two decimal places.
 **The unit**
 - Supply air is never commanded below the load's freezing limit, or above its warm limit. Fruit never drops below its freezing limit unless it's colder than that outside.
 - While a load has power, its oxygen never falls below 2% and its carbon dioxide never rises above 18%, whatever its targets. Reaching those targets is only tested.
-- A load counts as warm when its fruit is both over 1 °C above its target and over 2.5 °C above its freezing limit.
-- A warm load is vented only to air it out or because it needs air: oxygen is under 3%, or carbon dioxide is over 16%.
+- A load counts as warm when its fruit is both over 1 °C above its target and over 2.5 °C above its freezing limit. A locked load also does in any minute in which holding its gas targets would leave its fruit both above its warm limit and over 0.01 °C above its target.
+- A warm load that's locked and has power gets just the air that it needs. It's vented when oxygen is under 3% or carbon dioxide is over 16%, and scrubbed when that's over 15%.
 - Any other locked load with power is scrubbed just when its carbon dioxide is over its target, and vented just when that's over by more than a point or its oxygen is under its target.
-- A warm load above 10 °C gets colder in every minute that it's vented without needing air. That every load with power is cooled in the end is only tested.
+- A locked load is never vented or scrubbed just for a gas target in a minute that leaves its fruit above its warm limit, unless it's then within 0.01 °C of its target.
+- A load that's above 10 °C and over 1 °C above its target gets colder in every minute that it's vented without needing air. That every load with power is cooled in the end is only tested.
 
 **The log**
 - A trip's saved log has exactly one entry for each interval that has passed, plugged in or not. Ending the trip logs the remaining minutes, and it never gains an entry after that. No entry is ever changed or removed.
@@ -120,7 +121,7 @@ The simulation of a container can't panic or overflow.
 The store also refuses any change that edits or removes an entry, or adds one to a trip that isn't running. A container that's read from disk is checked against its ranges and the rule that its door is open only on fit air.
 
 ### Only tested
-- Whether the physics is plausible, when the controller scrubs a warm load, and that it cools a load, reaches its targets and airs a container out.
+- Whether the physics is plausible, and that the controller cools a load, reaches its targets and airs a container out.
 - Parsing requests, which error a refusal gives, and paging, rounding and wording replies.
 - The clock's speed, and that `ADVANCE` stops at the right minute.
 - That confirmed commands and log entries survive crashes, power failures and a full or slow disk, and that clients can act at the same time.

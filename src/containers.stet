@@ -66,9 +66,10 @@ pub fn Container.activity(self) -> Activity {
   // The yard's air comes in by the door only once that's open.
   claim (result is :door_open) == (@door is :open)
 
-  // Whatever the yard is like, a warm load that's locked gets only the fresh air that it needs.
-  claim if @door is :locked and @counts_as_warm() and result.vents() {
-    @climate.air.oxygen < 3 or @climate.air.carbon_dioxide > 16
+  // Whatever the yard is like, a warm load that's locked gets just the air that it needs.
+  claim if @door is :locked and @is_plugged_in and @counts_as_warm() {
+    result.vents() == (@climate.air.oxygen < 3 or @climate.air.carbon_dioxide > 16)
+      and result.scrubs() == (@climate.air.carbon_dioxide > 15)
   }
 
   // Any other locked load with power is vented and scrubbed just as its gas targets call for.
@@ -89,8 +90,12 @@ pub fn Container.activity(self) -> Activity {
   }
 }
 
+// This is for a load that's locked.
 spec fn Container.counts_as_warm(self) -> Bool {
-  @climate.fruit > @targets.temperature + 1 and @climate.fruit > @climate.load.freezing_limit + 2.5
+  holding = controller.run(@climate, @targets, @treatment_for_gas_targets())
+  @climate.fruit > max(@targets.temperature + 1, @climate.load.freezing_limit + 2.5)
+    or @climate.after_minute(holding).fruit
+      > max(@climate.load.warm_limit, @targets.temperature + 0.01)
 }
 
 spec fn Container.treatment_for_gas_targets(self) -> Treatment {

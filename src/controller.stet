@@ -23,6 +23,10 @@ const temperature_slack: Celsius = 1
 // may stay this far over it, whatever its target is.
 const freezing_slack: Celsius = 2.5
 
+// Fruit that's held at its target wavers a little. This lets a load whose target is its warm limit
+// have its gas targets.
+const on_target_slack: Celsius = 0.01
+
 // Degrees of colder supply air, for each degree that the fruit is too warm.
 const gain = 4
 
@@ -42,7 +46,11 @@ pub fn hold_targets(climate: Climate, targets: Targets) -> Activity {
   // However badly the load needs cooling, it's never left to suffocate.
   claim if climate.air.oxygen < 3 or climate.air.carbon_dioxide > 16 { result.vents() }
 
-  run(climate, targets, choose_treatment(climate, targets))
+  if is_warm(climate, targets) { return save_cooling(climate, targets) }
+
+  // A gas target is only a wish, so the load also counts as warm if holding one would harm it.
+  holding = run(climate, targets, choose_treatment(climate, targets.oxygen, targets.carbon_dioxide))
+  if overheats(climate, targets, holding) { save_cooling(climate, targets) } else { holding }
 }
 
 // Flushes the container with fresh air so that its door can open, and keeps cooling meanwhile.
@@ -50,13 +58,19 @@ pub fn air_out(climate: Climate, targets: Targets) -> Activity {
   // This load is cooled first. Fresh air couldn't open its door yet, and could make it give off
   // more heat than the unit removes.
   if is_warm(climate, targets) and climate.outbreathes_vent() {
-    return hold_targets(climate, targets)
+    return save_cooling(climate, targets)
   }
 
   run(climate, targets, Treatment { vents: true, scrubs: false })
 }
 
-fn run(climate: Climate, targets: Targets, treatment: Treatment) -> Activity {
+// Gives a warm load just the air that it needs.
+fn save_cooling(climate: Climate, targets: Targets) -> Activity {
+  run(climate, targets, choose_treatment(climate, oxygen_floor, carbon_dioxide_ceiling))
+}
+
+// Gives the air this treatment, with the supply air that suits it.
+pub fn run(climate: Climate, targets: Targets, treatment: Treatment) -> Activity {
   :running(choose_supply(climate, targets.temperature, treatment), treatment)
 }
 
@@ -65,15 +79,17 @@ fn is_warm(climate: Climate, targets: Targets) -> Bool {
     and climate.fruit > climate.load.freezing_limit + freezing_slack
 }
 
-fn choose_treatment(climate: Climate, targets: Targets) -> Treatment {
-  saves_cooling = is_warm(climate, targets)
-  least_oxygen: Percent = if saves_cooling { oxygen_floor } else { targets.oxygen }
-  most_carbon_dioxide: Percent = if saves_cooling {
-    carbon_dioxide_ceiling
-  } else {
-    targets.carbon_dioxide
-  }
+// Whether a minute of this activity would leave the fruit above its warm limit, and off its target.
+fn overheats(climate: Climate, targets: Targets, activity: Activity) -> Bool {
+  fruit = climate.fruit_after_minute(activity)
+  fruit > climate.load.warm_limit and fruit > targets.temperature + on_target_slack
+}
 
+fn choose_treatment(
+  climate: Climate,
+  least_oxygen: TargetOxygen,
+  most_carbon_dioxide: TargetCarbonDioxide,
+) -> Treatment {
   excess = climate.air.carbon_dioxide - most_carbon_dioxide
   Treatment {
     vents: climate.air.oxygen < least_oxygen or excess > scrubber_slack,

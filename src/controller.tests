@@ -52,6 +52,39 @@ test "a load is warm only when it's over 1 °C above its target and 2.5 °C abov
   expect choice(climate, 4, 12.5, targets) == (false, false)
 }
 
+// The fruit's temperature after a minute of holding the default gas targets, when both are unmet.
+fn fruit_after_holding(climate: Climate, targets: Targets) -> FruitTemperature {
+  stale = Climate { ..climate, air: Air { oxygen: 4, carbon_dioxide: 12.5 } }
+  stale.after_minute(run(stale, targets, Treatment { vents: true, scrubs: true })).fruit
+}
+
+test "a load gets its gas targets in a minute that leaves it at its warm limit, and no warmer" {
+  var climate = fresh_load(0.5, ambient: each(-20, 50))
+  climate.load.warm_limit = fruit_after_holding(climate, Targets {})
+  expect choice(climate, 4, 12.5) == (true, true)
+
+  climate.load.warm_limit -= 0.000001
+  expect choice(climate, 4, 12.5) == (false, false)
+  expect choice(climate, 2.9, 15.1) == (true, true)
+}
+
+test "above its warm limit, a load gets its gas targets only within 0.01 °C of its target" {
+  // The supply air is at the freezing limit whichever of these targets is set.
+  var climate = fresh_load(0, ambient: 50)
+  climate.load.warm_limit = 0
+  edge = fruit_after_holding(climate, Targets {}) - 0.01
+  expect choice(climate, 4, 12.5, Targets { temperature: edge }) == (true, true)
+  expect choice(climate, 4, 12.5, Targets { temperature: edge - 0.000001 }) == (false, false)
+}
+
+test "a load that's being aired is vented though that leaves it above its warm limit" {
+  var climate = fresh_load(each(0.5, 0.9, 6), ambient: 50)
+  climate.load.warm_limit = 0.5
+  climate.air = Air { oxygen: 4, carbon_dioxide: 12.5 }
+  activity = air_out(climate, Targets {})
+  expect activity.vents() and climate.after_minute(activity).fruit > 0.5
+}
+
 test "a warm load goes without fresh air for as long as that's safe" {
   expect choice(fresh_load(15), 3, 15) == (false, false)
   expect choice(fresh_load(15), 2.9, 15) == (true, false)

@@ -56,7 +56,7 @@ fn Climate.oxygen_demand(self) -> Int { cherries.respiration(@fruit, @air) * @lo
 
 // ## Heat
 
-fn Climate.fruit_after_minute(self, activity: Activity) -> FruitTemperature {
+pub fn Climate.fruit_after_minute(self, activity: Activity) -> FruitTemperature {
   heat = match activity {
     :sealed | :door_open => @natural_heat(activity.opening())
     :running(supply, treatment) => @heat_gain(treatment) + @supplied_heat(supply)
