@@ -40,7 +40,7 @@ A request is one datagram of text, of up to 1,400 bytes, which begins with `#` a
 | `TIME` | Gives the yard's time. |
 | `ADVANCE minute` | Runs the whole yard up to that time, which is at most a day ahead. |
 | `STATUS id` | Gives the container's status, its estimate and its last 4 log entries. |
-| `LOG id trip=N after=N` | Gives up to 8 entries of a trip's log. Start with `after=0`. |
+| `LOG id trip=N after=N` | Gives a trip's limits, and up to 8 entries of its log. Start with `after=0`. |
 | `LOAD id seq=N kg=N fruit=T …` | Starts a trip, plugged in, locked and full of fresh air. It takes any field below. |
 | `SET id seq=N …` | Changes `target`, `target_o2`, `target_co2` or `ambient`. |
 | `UNPLUG id seq=N`, `PLUG id seq=N` | Cuts or restores power. Without it, nothing cools, vents or scrubs. |
@@ -67,7 +67,11 @@ All but `kg` may have two decimal places.
 
 **The estimate.** `safe_unplugged` is how many minutes from now the load would stay safe with no power and no further commands. `hazard` is what would harm it next, or is harming it already: `too_warm`, `too_cold`, `low_o2` (under 2%) or `high_co2` (over 18%). With `hazard=none`, it lasts at least the week that the estimate looks ahead.
 
-**The log.** An entry covers the 15 `minutes` up to its `end`, and has the readings at that time. Only an ended trip's last entry can be shorter. `min_supply` is the coldest supply air that was commanded, and `unplugged`, `vented`, `scrubbed` and `open` count minutes.
+**The log.** An entry covers the 15 `minutes` up to its `end`, and has the readings at that time. Only an ended trip's last entry can be shorter. `min_supply` is the coldest supply air that was commanded, and `unplugged`, `vented`, `scrubbed` and `open` count minutes. The first line of a `LOG` reply ends with the limits that the trip was loaded with, whether it's running or has ended:
+
+    OK #6 container=C1 trip=1 entries=3 freezing_limit=-1.50 warm_limit=5.00
+
+Both are `unknown` for a trip that was ended by an earlier version, which didn't keep them.
 
 **Errors.** src/rejection.stet explains each reason, and none of those changes anything. There's also `down`, when the disk has failed and the request may or may not have been carried out, so send it again.
 
@@ -75,7 +79,7 @@ All but `kg` may have two decimal places.
 
 - **air**, **cherries** and **physics** say what a minute does to a load, and **controller** chooses what the unit does about it.
 - **containers** adds the door and the plug, **trips** makes log entries, and **endurance** makes the estimate.
-- **yard** has the saved tables and the commands, and **yard_clock** moves the time. **log_rule**, **order_rule** and **supply_rule** define what every change to the yard is proved to keep.
+- **yard** has the saved tables and the commands, and **yard_clock** moves the time. **limits_rule**, **log_rule**, **order_rule** and **supply_rule** define what every change to the yard is proved to keep.
 - **talk** handles each datagram, which **protocol** parses, **reports** reads the answer to, and **replies** words.
 
 ## What's proved
@@ -98,6 +102,7 @@ All but `kg` may have two decimal places.
 - A trip's saved log has exactly one entry for each interval that has passed, plugged in or not. Ending the trip logs the remaining minutes, and it never gains an entry after that. No entry is ever changed or removed.
 - Each minute is counted as it was spent, and an entry has the readings at its end.
 - An entry's `min_supply` is the coldest supply air that was commanded, and is never below the freezing limit of that trip's load.
+- The limits that a trip's log shows are those that its `LOAD` gave, and nothing that happens later changes them.
 
 **The estimate**
 - A safe load that's unplugged and left alone stays safe for every minute of its estimate. Unless that's a full week, it meets the named hazard a minute later. A load that's unsafe already gets 0, and a hazard that it has.
@@ -118,7 +123,7 @@ The simulation of a container can't panic or overflow.
 - Those about the yard assume that the store works as documented. Those about the log's entries also assume that this program wrote all of the saved data, starting from an empty yard.
 
 ### Checked at run time
-The store also refuses any change that edits or removes an entry, or adds one to a trip that isn't running. A container that's read from disk is checked against its ranges and the rule that its door is open only on fit air.
+The store also refuses any change that edits or removes an entry, adds one to a trip that isn't running, or edits or removes an ended trip's limits. A container that's read from disk is checked against its ranges and the rule that its door is open only on fit air.
 
 ### Only tested
 - Whether the physics is plausible, and that the controller cools a load, reaches its targets and airs a container out.

@@ -17,6 +17,11 @@ pub data Load {
   warm_limit: WarmLimit = 5,
 }
 
+// What a trip's log keeps of its load.
+pub data Limits { freezing: FreezingLimit, warm: WarmLimit }
+
+pub fn Load.limits(self) -> Limits { Limits { freezing: @freezing_limit, warm: @warm_limit } }
+
 // Fruit can't get colder than the coldest yard, and stops heating itself once it's dead.
 pub type FruitTemperature = Celsius where -20 <= it <= 61
 

@@ -1,7 +1,8 @@
 // These tests run the real main on a simulated network, disk and clock.
 import tasks
 import server/scenarios {
-  checkpoint, power_loss, send_sigterm, set_disk_fault, start, udp_connect_to, wait, write_bytes,
+  checkpoint, kill, power_loss, send_sigterm, set_disk_fault, start, udp_connect_to, wait,
+  write_bytes,
 }
 
 with scenarios
@@ -440,7 +441,8 @@ test "a status ends with the last hour's entries, and the whole log comes in pag
     expect entries(ask("STATUS C1"), "entry") == ["7", "8", "9", "10"]
     expect entries(ask("LOG C1 trip=1 after=0"), "entry").join(" ") == "1 2 3 4 5 6 7 8"
     expect entries(ask("LOG C1 trip=1 after=8"), "entry") == ["9", "10"]
-    expect ask("LOG C1 trip=1 after=10") == "OK container=C1 trip=1 entries=10"
+    expect ask("LOG C1 trip=1 after=10")
+      == "OK container=C1 trip=1 entries=10 freezing_limit=-1.50 warm_limit=5.00"
     expect ask("LOG C1 trip=2 after=0") == "ERR missing"
   })
 }
@@ -487,6 +489,35 @@ test "an ended trip keeps its log, down to its last few minutes" {
     for request in ["LOAD C1 seq=3 kg=500 fruit=2", "ADVANCE 35", "END C1 seq=4"] { tell(request) }
     expect entries(ask("LOG C1 trip=1 after=0"), "entry end minutes") == ["1 15 15", "2 20 5"]
     expect entries(ask("LOG C1 trip=2 after=0"), "entry end minutes") == ["1 35 15"]
+  })
+}
+
+test "each trip's log shows its own limits, while it runs and after it has ended" {
+  first = "OK container=C trip=1 entries=2 freezing_limit=-2.25 warm_limit=4.00"
+  second = "OK container=C trip=2 entries=0 freezing_limit=-1.50 warm_limit=5.00"
+  with_server(() => {
+    tell("LOAD C seq=1 kg=20000 fruit=0 freezing_limit=-2.25 warm_limit=4")
+    for request in ["ADVANCE 20", "END C seq=2", "LOAD C seq=3 kg=100 fruit=0"] { tell(request) }
+    kill()
+    start([])
+    expect ask("LOG C trip=1 after=0").lines()[0] == first
+    expect ask("LOG C trip=1 after=2") == first
+    expect ask("LOG C trip=2 after=0") == second
+    expect ask("END C seq=4") == "OK container=C trip=2 entries=0 seq=4 now=20\nended=yes"
+    expect ask("LOG C trip=1 after=2") == first
+    expect ask("LOG C trip=2 after=0") == second
+  })
+}
+
+test "whatever fails while a trip ends, an auditor who polls its log sees its limits" {
+  with_server(() => {
+    tell("LOAD C seq=1 kg=20000 fruit=0 freezing_limit=-2.25 warm_limit=4")
+    requests = ["END C seq=2", "LOG C trip=1 after=0"]
+    replies = simulate(() => tasks.map_index(2, i => ask(requests[i], "client-{i}")))
+
+    expected = "OK container=C trip=1 entries=0 freezing_limit=-2.25 warm_limit=4.00"
+    expect replies[1] == expected or not replies[1].starts_with("OK")
+    expect ask("LOG C trip=1 after=0", "later") == expected
   })
 }
 

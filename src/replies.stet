@@ -1,5 +1,6 @@
 // Words the replies. README.md explains their fields.
 import ./air { Air }
+import ./cherries { Limits }
 import ./containers { Container }
 import ./endurance
 import ./physics { Activity, Climate }
@@ -13,7 +14,16 @@ pub fn status(report: Status) -> Text {
   ([heading, body] + entry_lines(report.log)).join("\n")
 }
 
-pub fn log_page(page: LogPage) -> Text { ([log_heading(page)] + entry_lines(page)).join("\n") }
+pub fn log_page(page: LogPage) -> Text {
+  limits =
+    page.limits.map(known => limit_fields(known)) else "freezing_limit=unknown warm_limit=unknown"
+  heading = "{log_heading(page)} {limits}"
+  ([heading] + entry_lines(page)).join("\n")
+}
+
+fn limit_fields(limits: Limits) -> Text {
+  "freezing_limit={shown(limits.freezing)} warm_limit={shown(limits.warm)}"
+}
 
 fn log_heading(page: LogPage) -> Text {
   "container={page.id} trip={page.trip} entries={page.entry_count}"
@@ -40,7 +50,7 @@ fn container_lines(container: Container) -> Text {
   targets = container.targets
   estimate = endurance.estimate(container)
   """
-    kg={load.kilograms} freezing_limit={shown(load.freezing_limit)} warm_limit={shown(load.warm_limit)}
+    kg={load.kilograms} {limit_fields(load.limits())}
     target={shown(targets.temperature)} target_o2={shown(targets.oxygen)} target_co2={shown(targets.carbon_dioxide)}
     {readings(fruit, inside)} ambient={shown(ambient)}
     door={container.door.name} power={on_or_off(container.is_plugged_in)} {activity_fields(container.activity())}

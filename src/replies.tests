@@ -34,6 +34,7 @@ test "the longest replies fit in a datagram" (container: Container) {
   var page = LogPage {
     id: "C".repeat(32),
     trip: huge,
+    limits: each(none, some(Limits { freezing: -4, warm: 30 })),
     entry_count: huge,
     entries: List.filled(reports.entries_per_page, (huge, entry)),
   }

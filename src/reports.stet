@@ -1,4 +1,5 @@
 // Reads what a reply needs from the yard.
+import ./cherries { Limits }
 import ./containers { Container }
 import ./rejection { Rejection }
 import ./requests { ContainerId }
@@ -9,8 +10,15 @@ import ./yard { Yard }
 pub const entries_per_status = 4
 pub const entries_per_page = 8
 
-// `entry_count` is for the whole trip, and each of `entries` comes with its number.
-pub data LogPage { id: ContainerId, trip: Size, entry_count: Int, entries: List<(Int, Entry)> }
+// `entry_count` is for the whole trip, and each of `entries` comes with its number. `limits` is
+// none if the trip ended before they were kept.
+pub data LogPage {
+  id: ContainerId,
+  trip: Size,
+  limits: Limits?,
+  entry_count: Int,
+  entries: List<(Int, Entry)>,
+}
 
 // `container` is none once its trip has ended.
 pub data Status { now: Size, sequence: Size, container: Container?, log: LogPage }
@@ -30,13 +38,30 @@ pub fn status(state: Yard, id: ContainerId) -> Status {
 }
 
 pub fn log_page(state: Yard, id: ContainerId, trip: Size, after: Int) -> LogPage {
+  // The limits that a client is told are the ones that the yard is proved to keep.
+  claim if succeeds { result.limits == state.logged_limits(id, trip) }
+
   trip_count = state.histories.get(id)?.trip_count else 0
   if not 1 <= trip <= trip_count { fail Rejection.missing }
 
   rows =
     state.log.all().under((id, trip)).after((id, trip, after)).limit(entries_per_page).to_list()
   entries = rows.map((((_, _, number), entry)) => (number, entry))
-  LogPage { id, trip, entry_count: entry_count(state, id, trip), entries }
+  LogPage {
+    id,
+    trip,
+    limits: limits(state, id, trip),
+    entry_count: entry_count(state, id, trip),
+    entries,
+  }
+}
+
+fn limits(state: Yard, id: ContainerId, trip: Size) -> Limits? {
+  if state.trips.get(id) is some(running) and running.number == trip {
+    return running.container.climate.load.limits()
+  }
+
+  state.ended_limits.get((id, trip))
 }
 
 fn entry_count(state: Yard, id: ContainerId, trip: Size) -> Int {

@@ -1,10 +1,10 @@
 // The yard's saved state, and the rules that every change to it has to follow.
-part log_rule, order_rule, supply_rule
+part limits_rule, log_rule, order_rule, supply_rule
 
 import server/saved_state
 import server/store
 import ./air { Air }
-import ./cherries { Load }
+import ./cherries { Limits, Load }
 import ./containers { Container, Door, Settings }
 import ./controller { Targets }
 import ./rejection { Rejection }
@@ -26,6 +26,9 @@ pub type Yard {
   pub readonly trips: store.Table<ContainerId, Trip> = store.Table(max_rows: max_loaded),
   pub readonly histories: store.Table<ContainerId, History, store.OnDisk> = store.Table(),
   pub readonly log: store.Table<EntryKey, Entry, store.OnDisk> = store.Table(),
+
+  // By container and trip number. A trip that ended before these were kept has no row.
+  pub readonly ended_limits: store.Table<(ContainerId, Int), Limits, store.OnDisk> = store.Table(),
 }
 
 pub Yard is store.Tables
@@ -45,6 +48,13 @@ pub Yard is saved_state.Stored {
     )
     kept_closed = tx.keeps_rule("only a running trip gains an entry", entries_are_timely)
     proved require kept_closed
+
+    limits_are_fixed = after.ended_limits.all_old_rows(before.ended_limits, _ => false)
+    kept_limits = tx.keeps_rule("an ended trip's limits never change", limits_are_fixed)
+    proved require kept_limits
+
+    // **A trip's limits** are those that it was loaded with, for good.
+    proved require after.keeps_limits_since(before)
 
     // **The trip log** has exactly one entry per interval, and a trip ends with all of them.
     proved require if before.logs_are_exact() { after.logs_are_exact() }
@@ -138,6 +148,7 @@ fn Yard.end_trip(edit self, id: ContainerId) {
     @log.insert((id, trip.number, @whole_intervals(trip) + 1), entry)
   }
 
+  @ended_limits.insert((id, trip.number), trip.container.climate.load.limits())
   @trips.remove(id)
 }
 

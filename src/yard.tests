@@ -1,5 +1,5 @@
 import ./air { Air }
-import ./cherries { Load }
+import ./cherries { Limits, Load }
 import ./containers { Settings }
 import ./reports
 import ./requests { Command }
@@ -14,16 +14,17 @@ type Step = command(Slot, Command) | redeliver(u8) | wait(Pause)
 const ids: List<ContainerId> = ["C1", "C10"]
 const loading: Command = :load(Load { kilograms: 20_000 }, 9, Settings {})
 
-// Whether the container was plugged in, for every minute of a trip.
+// A trip's load, and whether the container was plugged in for each of its minutes.
 data Diary {
   id: ContainerId,
+  load: Load,
   is_plugged_in: Bool = true,
   has_ended: Bool = false,
   minutes: List<Bool> = [],
 }
 
 fn note_command(edit diaries: List<Diary>, id: ContainerId, command: Command) {
-  if command is :load(_, _, _) { diaries.push(Diary { id }) }
+  if command is :load(load, _, _) { diaries.push(Diary { id, load }) }
   edit diary = diaries.last_where(each => each.id == id) else panic("it was never loaded")
   if command is :plug | :unplug { diary.is_plugged_in = command is :plug }
   if command is :end { diary.has_ended = true }
@@ -70,6 +71,9 @@ test "each log matches a diary of its trip, whatever is delivered again" (steps:
 
   for id in ids {
     for index, diary in diaries.filter(each => each.id == id) {
+      expect reports.log_page(state, id, index + 1, 0).limits
+        == Limits { freezing: diary.load.freezing_limit, warm: diary.load.warm_limit }
+
       entries = state.whole_log(id, index + 1)
 
       // A trip that's still running has no entry yet for its current interval.
@@ -134,6 +138,16 @@ test "the store refuses an entry for a trip that has ended, even once the next h
   entry = Entry { ..before.entry_at(first_entry), end: 30 }
   expect before.rule_broken_by(state => { state.log.insert(("C1", 1, 2), entry) })
     == "only a running trip gains an entry"
+}
+
+test "the store refuses a change to an ended trip's limits" {
+  var before = running_yard()
+  before.carry_out("C1", Order { sequence: 2, command: :end })
+  forged = Limits { freezing: -4, warm: 5 }
+  expect before.rule_broken_by(state => { state.ended_limits.put(("C1", 1), forged) })
+    == "an ended trip's limits never change"
+  expect before.rule_broken_by(state => { state.ended_limits.remove(("C1", 1)) })
+    == "an ended trip's limits never change"
 }
 
 test "the store accepts a change that logs the next intervals" {
