@@ -128,5 +128,6 @@ The store also refuses any change that edits or removes an entry, adds one to a 
 ### Only tested
 - Whether the physics is plausible, and that the controller cools a load, reaches its targets and airs a container out.
 - Parsing requests, which error a refusal gives, and paging, rounding and wording replies.
+- That data which an earlier version saved still opens.
 - The clock's speed, and that `ADVANCE` stops at the right minute.
 - That confirmed commands and log entries survive crashes, power failures and a full or slow disk, and that clients can act at the same time.

@@ -71,6 +71,14 @@ def check_logs():
         assert {entry["unplugged" if index % 2 else "open"] for entry in entries} == {"15"}
 
 
+def end_trips():
+    for container in CONTAINERS:
+        ask_fields(f"END {container} seq=3")
+    for container in CONTAINERS:
+        heading = ask_fields(f"LOG {container} trip=1 after=0")[0]
+        assert (heading["freezing_limit"], heading["warm_limit"]) == ("-1.50", "5.00"), container
+
+
 server = start_server(speed=0)
 try:
     fill_yard()
@@ -91,5 +99,8 @@ try:
     ask_fields("LOAD extra seq=1 kg=1 fruit=0")
     server.terminate()
     assert server.wait(30) == 0
+
+    server = start_server(speed=0)
+    end_trips()
 finally:
     server.kill()

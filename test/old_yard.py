@@ -1,0 +1,63 @@
+#!/usr/bin/env python3
+"""Runs the built server on a yard that was saved before trips kept their limits.
+
+The program at commit ea1bf3f saved that yard, and was killed after these requests:
+
+    LOAD C seq=1 kg=20000 fruit=0 freezing_limit=-2.25 warm_limit=4
+    ADVANCE 20
+    END C seq=2
+    LOAD C seq=3 kg=100 fruit=0
+
+The archive leaves out the two files that only reserve room on the disk.
+"""
+import os
+import pathlib
+import socket
+import subprocess
+import zipfile
+
+ENDED_TRIP = """\
+container=C trip=1 entries=2 freezing_limit=unknown warm_limit=unknown
+entry=1 end=15 minutes=15 fruit=0.00 o2=20.86 co2=0.08 min_supply=-0.86 unplugged=0 vented=0 scrubbed=0 open=0
+entry=2 end=20 minutes=5 fruit=0.00 o2=20.84 co2=0.10 min_supply=-0.85 unplugged=0 vented=0 scrubbed=0 open=0"""
+RUNNING_TRIP = "container=C trip=2 entries=0 freezing_limit=-1.50 warm_limit=5.00"
+
+client = socket.socket(type=socket.SOCK_DGRAM)
+client.connect(("127.0.0.1", int(os.environ["PORT"])))
+client.settimeout(120)
+
+
+def start_server():
+    command = [os.environ["PROGRAM"], "--port", os.environ["PORT"], "--speed", "0"]
+    server = subprocess.Popen(command, stdout=subprocess.PIPE)
+    assert server.stdout.readline() == b"ready\n"
+    return server
+
+
+def expect_reply(request, expected):
+    client.send(f"#t {request}".encode())
+    reply = client.recv(65_536).decode()
+    assert reply == f"OK #t {expected}\n", f"{request}: {reply}"
+
+
+def check_logs():
+    expect_reply("LOG C trip=1 after=0", ENDED_TRIP)
+    expect_reply("LOG C trip=2 after=0", RUNNING_TRIP)
+
+
+os.umask(0o077)
+with zipfile.ZipFile(pathlib.Path(__file__).parent / "data" / "yard_without_limits.zip") as archive:
+    archive.extractall("data")
+
+server = start_server()
+try:
+    check_logs()
+    expect_reply("END C seq=4", "container=C trip=2 entries=0 seq=4 now=20\nended=yes")
+    check_logs()
+    server.kill()
+    server.wait()
+
+    server = start_server()
+    check_logs()
+finally:
+    server.kill()
