@@ -102,7 +102,7 @@ Both are `unknown` for a trip that was ended by an earlier version, which didn't
 - A trip's saved log has exactly one entry for each interval that has passed, plugged in or not. Ending the trip logs the remaining minutes, and it never gains an entry after that. No entry is ever changed or removed.
 - Each minute is counted as it was spent, and an entry has the readings at its end.
 - An entry's `min_supply` is the coldest supply air that was commanded, and is never below the freezing limit of that trip's load.
-- The limits that a trip's log shows are those that its `LOAD` gave, and nothing that happens later changes them.
+- The limits that a trip's log shows are those that its `LOAD` gave, and nothing that happens later changes them. A trip that's running in an earlier version's data keeps its load's limits, and one whose limits are unknown never gains any.
 
 **The estimate**
 - A safe load that's unplugged and left alone stays safe for every minute of its estimate. Unless that's a full week, it meets the named hazard a minute later. A load that's unsafe already gets 0, and a hazard that it has.
