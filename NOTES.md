@@ -13,6 +13,9 @@ None.
 7. The limits that a trip's log shows are those that it was loaded with, for good.
 8. A locked load is never vented or scrubbed just for a gas target in a minute that leaves its fruit above its warm limit, unless it's within 0.01 °C of its target.
 9. A load with power never suffocates.
+10. No alarm is lost. Its trip stays listed until the alarm is no longer active and an `ACK` has covered its last minute, whatever commands, delayed copies or crashes come between.
+11. A load that's left unplugged has `needs_power` for the two hours before it's harmed, or from its next check if it hasn't that long.
+12. Alarms only watch. Neither a check nor an `ACK` changes a container, its log or its `seq`.
 
 ## Other rules that a user would notice
 - Air is fit to breathe when it has at least 19.5% oxygen and at most 0.5% carbon dioxide.
@@ -21,7 +24,7 @@ None.
 - A load is unsafe when its fruit is above its warm limit or below its freezing limit, or has under 2% oxygen or over 18% carbon dioxide.
 - The server listens on loopback only.
 - `END` doesn't wait for the door, since most containers leave the yard sealed.
-- A refusal isn't final. A command that was refused as early is still one that the client sent, under that number, so a delayed copy of it is carried out if that number is next. So is a copy of a `LOAD` that was refused as `full`, once there's room.
+- A refusal isn't final. A command that was refused as early is still one that the client sent, under that number, so a delayed copy of it is carried out if that number is next. So is a copy of a `LOAD` that was refused as `full`, once there's room, and a copy of an `ACK` that was refused as `range`, once the yard has reached its minute.
 - The yard's time stands still while the server is down or can't save, and runs slower if the machine can't keep up. No minute is skipped.
 - The simulation moves in whole minutes, so a container that's unplugged and plugged in again within one logs no unplugged time.
 - A load counts as warm when its fruit is both over 1 °C above its target and over 2.5 °C above its freezing limit. A locked load also counts as warm in any minute in which holding its gas targets would leave its fruit both above its warm limit and over 0.01 °C above its target.
@@ -35,4 +38,8 @@ None.
 - A container can be unplugged whatever its door is doing.
 - Fruit may be loaded outside its limits. Ice, humidity and lasting damage aren't modeled, so a load that's brought back within its limits counts as safe again.
 - Replies round to two places, but decisions use six, so a door can still be airing at `co2=0.50`.
-- At most 2,000 containers are on a trip at once. Logs are kept forever.
+- Alarms see a container only at its checks. So a door that's shut and opened again within one minute counts as having stayed open.
+- A door that was open or airing in an earlier version's data is counted from its trip's first check.
+- A trip has one line in its record for each alarm, however often that has come and gone, and an `ACK` covers all of a trip's alarms.
+- At most 2,000 containers are on a trip at once. Logs and alarm records are kept forever.
+- With 2,000 containers, even if all are unplugged, a simulated day takes at most twice as long as it did before there were alarms.
