@@ -57,6 +57,42 @@ fn hazard_in(climate: Climate) -> Hazard? {
   none
 }
 
+// ## Looking out for harm
+
+const warning_minutes = 120
+
+// Tells, minute after minute, whether an unplugged container's estimate is under two hours. Making
+// the estimate each time would be too slow for a full yard, so this keeps a copy of the container
+// running that far ahead. The copy waits at the first minute that harms it.
+pub type Lookout {
+  present: Container,
+  future: Container,
+  lead: Int where 0 <= it <= warning_minutes,
+}
+
+pub fn Lookout.new(container: Container) -> Lookout {
+  Lookout { present: container, future: container, lead: 0 }
+}
+
+// This takes two steps of the simulation if the container is the last one a minute later. After
+// anything else, such as a command, it starts again.
+pub fn Lookout.sees_harm_coming(edit self, container: Container) -> Bool {
+  require not container.is_plugged_in
+
+  self = if @lead > 0 and @present.after_minute() == container {
+    Lookout { present: container, future: @future, lead: @lead - 1 }
+  } else {
+    Lookout(container)
+  }
+
+  while hazard_in(@future.climate) is none {
+    if @lead == warning_minutes { return false }
+    self = Lookout { ..self, future: @future.after_minute(), lead: @lead + 1 }
+  }
+
+  true
+}
+
 // ## What the claims mean
 
 spec fn is_unharmed(climate: Climate) -> Bool {
