@@ -9,5 +9,8 @@ pub type Ambient = Celsius where -20 <= it <= 50
 // A gas's share of the air, by volume.
 pub type Percent = Decimal(6)
 
+// A temperature or a gas's share, as an alarm records it.
+pub type Reading = Decimal(6)
+
 // Requests and replies have two places.
 pub type Hundredths = Decimal(2)

@@ -1,0 +1,93 @@
+// A trip's record of its alarms.
+must only panic explicitly
+
+import ./units { Reading }
+
+// Replies give them in this order.
+pub type Alarm = too_warm | too_cold | low_o2 | high_co2 | needs_power | door_open | door_waiting
+
+// Sums up the checks at which one alarm held. `first` and `last` are the yard's times.
+pub data Summary {
+  is_active: Bool,
+  first: Size,
+  last: Size,
+  minutes: Size,
+  worst: Reading?,  // Only the alarms about the fruit and the air have a reading.
+}
+
+// An alarm has no summary until it has held.
+pub data Record {
+  checked: Size = 0,
+  too_warm: Summary? = none,
+  too_cold: Summary? = none,
+  low_o2: Summary? = none,
+  high_co2: Summary? = none,
+  needs_power: Summary? = none,
+  door_open: Summary? = none,
+  door_waiting: Summary? = none,
+}
+
+pub fn Record.summary(self, alarm: Alarm) -> Summary? {
+  match alarm {
+    :too_warm => @too_warm
+    :too_cold => @too_cold
+    :low_o2 => @low_o2
+    :high_co2 => @high_co2
+    :needs_power => @needs_power
+    :door_open => @door_open
+    :door_waiting => @door_waiting
+  }
+}
+
+pub fn Record.is_active(self, alarm: Alarm) -> Bool { @summary(alarm)?.is_active == true }
+
+// Replaces each alarm's summary.
+inline fn Record.with_summaries(self, summary: fn(Alarm) -> Summary?) -> Record {
+  Record {
+    ..self,
+    too_warm: summary(:too_warm),
+    too_cold: summary(:too_cold),
+    low_o2: summary(:low_o2),
+    high_co2: summary(:high_co2),
+    needs_power: summary(:needs_power),
+    door_open: summary(:door_open),
+    door_waiting: summary(:door_waiting),
+  }
+}
+
+// ## Checks
+
+// What a check found of one alarm.
+pub type Finding = clear | holds(reading: Reading?)
+
+pub fn Record.after_check(self, now: Size, find: fn(Alarm) -> Finding) -> Record {
+  var record = @with_summaries(alarm => match find(alarm) {
+    :clear => @inactive_summary(alarm)
+    :holds(reading) => @active_summary(alarm, now, reading)
+  })
+
+  record.checked += 1
+  record
+}
+
+// No alarm is active once its trip has ended.
+pub fn Record.ended(self) -> Record { @with_summaries(alarm => @inactive_summary(alarm)) }
+
+fn Record.inactive_summary(self, alarm: Alarm) -> Summary? {
+  Summary { ..try @summary(alarm), is_active: false }
+}
+
+fn Record.active_summary(self, alarm: Alarm, now: Size, reading: Reading?) -> Summary {
+  earlier = @summary(alarm)
+  Summary {
+    is_active: true,
+    first: earlier?.first else now,
+    last: now,
+    minutes: (earlier?.minutes else 0) + 1,
+    worst: reading.map(latest => alarm.worse_of(latest, earlier?.worst else latest)),
+  }
+}
+
+fn Alarm.worse_of(self, one: Reading, other: Reading) -> Reading {
+  if self is :too_cold | :low_o2 { min(one, other) } else { max(one, other) }
+}
