@@ -4,9 +4,14 @@ must not panic
 
 import ./containers { Container }
 import ./physics { Climate }
+import ./units { Percent }
 
 // The estimate looks this far ahead.
 const horizon_minutes = 7 * 24 * 60
+
+// Past these levels, cherries begin to ferment and turn brown.
+pub const min_safe_oxygen: Percent = 2
+pub const max_safe_carbon_dioxide: Percent = 18
 
 pub type Hazard = too_warm | too_cold | low_o2 | high_co2
 
@@ -50,10 +55,8 @@ pub fn estimate(container: Container) -> Estimate {
 fn hazard_in(climate: Climate) -> Hazard? {
   if climate.fruit > climate.load.warm_limit { return :too_warm }
   if climate.fruit < climate.load.freezing_limit { return :too_cold }
-
-  // Past these levels, cherries begin to ferment and turn brown.
-  if climate.air.oxygen < 2 { return :low_o2 }
-  if climate.air.carbon_dioxide > 18 { return :high_co2 }
+  if climate.air.oxygen < min_safe_oxygen { return :low_o2 }
+  if climate.air.carbon_dioxide > max_safe_carbon_dioxide { return :high_co2 }
   none
 }
 
