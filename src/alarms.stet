@@ -18,6 +18,7 @@ pub data Summary {
 // An alarm has no summary until it has held.
 pub data Record {
   checked: Size = 0,
+  acked: Size = 0,  // Someone has seen the alarms up to this time.
   too_warm: Summary? = none,
   too_cold: Summary? = none,
   low_o2: Summary? = none,

@@ -562,3 +562,106 @@ test "a load that came in too warm counts as safe once it has been cooled" {
     expect number(ask("STATUS C1"), "safe_unplugged") > 0
   })
 }
+
+// ## Alarms
+
+fn tell_all(requests: [Str]) {
+  for request in requests { tell(request) }
+}
+
+// The lines of a reply that follow its heading.
+fn body(request: Str) -> Text {
+  reply = ask(request)
+  expect reply.starts_with("OK ")
+  reply.cut('\n').1 else ""
+}
+
+const forgotten_plug_alarms = """
+  alarm=too_warm active=no first=732 last=1055 minutes=324 worst=5.37
+  alarm=needs_power active=no first=605 last=1000 minutes=396
+  """
+
+test "a forgotten plug is on the record after the load has been cooled again" {
+  with_server(() => {
+    expect ask("RECORD A trip=1") == "ERR missing"
+    tell("LOAD A seq=1 kg=20000 fruit=4 ambient=28")
+    expect fields(ask("UNPLUG A seq=2"), "safe_unplugged") == "724"
+    tell_all(["ADVANCE 1000", "PLUG A seq=3", "ADVANCE 1440"])
+    record = "OK container=A trip=1 now=1440 checked=1440 acked=0\n{forgotten_plug_alarms}"
+    expect ask("RECORD A trip=1") == record
+
+    tell_all(["END A seq=4", "LOAD A seq=5 kg=20000 fruit=0"])
+    kill()
+    start([])
+    expect ask("RECORD A trip=1") == record
+    expect ask("RECORD A trip=2") == "OK container=A trip=2 now=1440 checked=0 acked=0"
+    for trip in [0, 3] { expect ask("RECORD A trip={trip}") == "ERR missing" }
+  })
+}
+
+test "only an unplugged load needs power, and a restart doesn't delay that" {
+  with_server(() => {
+    tell("LOAD A seq=1 kg=20000 fruit=4 ambient=28")
+    tell("LOAD B seq=1 kg=20000 fruit=5 target=5")
+    tell_all(["UNPLUG A seq=2", "ADVANCE 604"])
+    kill()
+    start([])
+    tell("ADVANCE 606")
+    expect body("RECORD A trip=1") == "alarm=needs_power active=yes first=605 last=606 minutes=2"
+    expect number(ask("STATUS B"), "safe_unplugged") < 120 and body("RECORD B trip=1") == ""
+  })
+}
+
+test "a door that never gets aired raises an alarm after three hours" {
+  with_server(() => {
+    tell("LOAD W seq=1 kg=28000 fruit=22 target=22 warm_limit=25 ambient=30")
+    tell_all(["ADVANCE 600", "OPEN W seq=2", "ADVANCE 780"])
+    expect body("RECORD W trip=1") == ""
+    tell("ADVANCE 1440")
+    expect body("RECORD W trip=1")
+      == "alarm=door_waiting active=yes first=781 last=1440 minutes=660"
+  })
+}
+
+test "a load that's held at its limit has an alarm only until it gets there" {
+  with_server(() => {
+    tell("LOAD D seq=1 kg=20000 fruit=6 target=5 ambient=30")
+    tell("LOAD E seq=1 kg=20000 fruit=4 ambient=28")
+    tell("LOAD F seq=1 kg=20000 fruit=-2 ambient=-10")
+    for day in 1..=14 { tell("ADVANCE {day * 1440}") }
+    expect fields(ask("STATUS D"), "fruit hazard") == "5.00 too_warm"
+    expect body("RECORD D trip=1")
+      == "alarm=too_warm active=no first=1 last=723 minutes=723 worst=5.99"
+    expect body("RECORD E trip=1") == ""
+    expect body("RECORD F trip=1")
+      == "alarm=too_cold active=no first=1 last=123 minutes=123 worst=-2.00"
+  })
+}
+
+test "a load that suffocated keeps its record once its trip has ended" {
+  with_server(() => {
+    tell("LOAD G seq=1 kg=28000 fruit=20 target=20 warm_limit=30 ambient=20")
+    tell_all(["UNPLUG G seq=2", "ADVANCE 1440", "END G seq=3", "ADVANCE 1500"])
+    expect ask("RECORD G trip=1") == """
+      OK container=G trip=1 now=1500 checked=1440 acked=0
+      alarm=low_o2 active=no first=872 last=1440 minutes=569 worst=0.12
+      alarm=high_co2 active=no first=796 last=1440 minutes=645 worst=20.82
+      alarm=needs_power active=no first=676 last=1440 minutes=765
+      """
+  })
+}
+
+test "a door's time goes on through a power failure, and through being shut between two checks" {
+  with_server(() => {
+    tell_all(["LOAD B seq=1 kg=20000 fruit=0", "OPEN B seq=2", "ADVANCE 20"])
+    tell_all(["CLOSE B seq=3", "OPEN B seq=4"])
+    power_loss()
+    start([])
+    tell("ADVANCE 32")
+    expect body("RECORD B trip=1") == "alarm=door_open active=yes first=31 last=32 minutes=2"
+
+    // The next trip starts afresh.
+    tell_all(["END B seq=5", "LOAD B seq=6 kg=20000 fruit=0", "OPEN B seq=7", "ADVANCE 63"])
+    expect body("RECORD B trip=2") == "alarm=door_open active=yes first=63 last=63 minutes=1"
+  })
+}

@@ -21,6 +21,7 @@ pub fn parse(text: Str) -> Request {
     ["ADVANCE", minute] => :advance(parse_whole(minute))
     ["STATUS", id] => :status(parse_id(id))
     ["LOG", id, ..] => parse_log(id, words[2..])
+    ["RECORD", id, ..] => parse_record(id, words[2..])
     ["LOAD", id, ..] => parse_order(id, words[2..], fields => {
       load = parse_load(edit fields)
       fruit = fields.decimal<Celsius>("fruit") else fail Rejection.syntax
@@ -39,7 +40,7 @@ pub fn parse(text: Str) -> Request {
 
 fn is_verb(word: Str) -> Bool {
   word is "TIME" | "ADVANCE" | "STATUS" | "LOG" | "LOAD" | "SET" | "UNPLUG" | "PLUG" | "OPEN"
-    | "CLOSE" | "END"
+    | "CLOSE" | "END" | "RECORD"
 }
 
 fn parse_log(id: Str, words: [Str]) -> Request {
@@ -48,6 +49,13 @@ fn parse_log(id: Str, words: [Str]) -> Request {
   after = fields.whole("after")
   fields.finish()
   :log(parse_id(id), trip, after)
+}
+
+fn parse_record(id: Str, words: [Str]) -> Request {
+  var fields = Fields.parse(words)
+  trip = fields.whole("trip")
+  fields.finish()
+  :record(parse_id(id), trip)
 }
 
 fn parse_order(

@@ -33,3 +33,11 @@ test "no datagram makes the parser panic" (datagram: List<u8>, text: Text) {
   _ = parse(text) catch _ {}
   _ = parse("LOAD C1 seq=1 kg=1 warm_limit={text}") catch _ {}
 }
+
+expect parse("RECORD C1 trip=2") == :record("C1", 2)
+expect parse("RECORD C1 trip=-1") fails :range
+
+test "a request about alarms is refused if a field is missing, repeated, unexpected or malformed" {
+  request = each("RECORD", "RECORD C1", "RECORD C1 trip=x", "RECORD C1 trip=1 after=0")
+  expect parse(request) fails :syntax
+}

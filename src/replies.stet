@@ -1,10 +1,11 @@
 // Words the replies. README.md explains their fields.
 import ./air { Air }
+import ./alarms { Alarm, Summary }
 import ./cherries { Limits }
 import ./containers { Container }
 import ./endurance
 import ./physics { Activity, Climate }
-import ./reports { LogPage, Status }
+import ./reports { LogPage, Status, TripRecord }
 import ./trips { Entry }
 import ./units { Celsius, Hundredths }
 
@@ -61,6 +62,19 @@ fn container_lines(container: Container) -> Text {
 fn activity_fields(activity: Activity) -> Text {
   supply: Text = if activity is :running(commanded, _) { shown(commanded) } else { "off" }
   "supply={supply} vent={on_or_off(activity.vents())} scrubber={on_or_off(activity.scrubs())}"
+}
+
+pub fn trip_record(report: TripRecord) -> Text {
+  TripRecord { id, trip, now, record } = report
+  heading = "container={id} trip={trip} now={now} checked={record.checked} acked={record.acked}"
+  lines = Alarm.all.filter_map(alarm => alarm_line(alarm, try record.summary(alarm)))
+  ([heading] + lines).join("\n")
+}
+
+fn alarm_line(alarm: Alarm, summary: Summary) -> Text {
+  "alarm={alarm.name} active={if summary.is_active { "yes" } else { "no" }}"
+    + " first={summary.first} last={summary.last} minutes={summary.minutes}"
+    + (summary.worst.map(worst => " worst={shown(worst)}") else "")
 }
 
 fn on_or_off(is_on: Bool) -> Str {

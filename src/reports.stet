@@ -1,4 +1,5 @@
 // Reads what a reply needs from the yard.
+import ./alarms { Record }
 import ./cherries { Limits }
 import ./containers { Container }
 import ./rejection { Rejection }
@@ -41,8 +42,7 @@ pub fn log_page(state: Yard, id: ContainerId, trip: Size, after: Int) -> LogPage
   // The limits that a client is told are the ones that the yard is proved to keep.
   claim if succeeds { result.limits == state.logged_limits(id, trip) }
 
-  trip_count = state.histories.get(id)?.trip_count else 0
-  if not 1 <= trip <= trip_count { fail Rejection.missing }
+  if not state.has_trip(id, trip) { fail Rejection.missing }
 
   rows =
     state.log.all().under((id, trip)).after((id, trip, after)).limit(entries_per_page).to_list()
@@ -68,4 +68,12 @@ fn entry_count(state: Yard, id: ContainerId, trip: Size) -> Int {
   [(_, _, last_number)] =
     state.log.all().under((id, trip)).reversed().limit(1).keys()[..] else return 0
   last_number
+}
+
+// ## Alarms
+
+pub data TripRecord { id: ContainerId, trip: Int, now: Size, record: Record }
+
+pub fn trip_record(state: Yard, id: ContainerId, trip: Int) -> TripRecord {
+  TripRecord { id, trip, now: state.now, record: state.record(id, trip) }
 }

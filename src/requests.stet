@@ -13,6 +13,7 @@ pub type Request =
   | advance(minute: Size)
   | status(id: ContainerId)
   | log(id: ContainerId, trip: Size, after: Size)
+  | record(id: ContainerId, trip: Size)
   | order(id: ContainerId, order: Order)
 
 pub type Command =

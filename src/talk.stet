@@ -74,6 +74,9 @@ fn respond(request: Request) -> Text {
     :log(id, trip, after) => replies.log_page(
       store.read_state(database.state(), state => reports.log_page(state, id, trip, after))
     )
+    :record(id, trip) => replies.trip_record(
+      store.read_state(database.state(), state => reports.trip_record(state, id, trip))
+    )
     :order(id, order) => {
       report = database.change(rules.no_caller(), (state, _) => {
         state.carry_out(id, order)

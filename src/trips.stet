@@ -7,6 +7,7 @@ import ./air { Air }
 import ./cherries { FruitTemperature }
 import ./containers { Container }
 import ./physics { Supply }
+import ./watches { Watch }
 
 pub const interval_minutes = 15
 
@@ -30,6 +31,7 @@ pub type Trip {
   pub readonly start: Size,
   pub container: Container,
   pub readonly tally: Tally = Tally {},  // The interval that isn't in the log yet.
+  pub watch: Watch = Watch.new(),
 } where tally.minutes < interval_minutes
 
 pub Trip is Json, Bytes

@@ -5,7 +5,7 @@ import bytes { Bytes }
 import json { Json }
 import ./alarms { Alarm, Finding, Record }
 import ./containers { Container, Door }
-import ./endurance { Lookout }
+import ./endurance
 import ./physics { Climate }
 import ./units { Celsius, Reading }
 
@@ -18,29 +18,18 @@ const max_airing_checks = 180
 
 pub type Watch {
   pub readonly record: Record = Record {},
-  door: Door = :locked,      // What the latest check saw.
-  door_checks: Size = 0,     // How many checks in a row have seen that.
-  lookout: Lookout? = none,  // This only saves time, so it needn't be on disk.
+  door: Door = :locked,   // What the latest check saw.
+  door_checks: Size = 0,  // How many checks in a row have seen that.
 }
 
-pub Watch is Json, Bytes { skip lookout }
+pub Watch is Json, Bytes
 
 pub fn Watch.new() -> Watch { Watch {} }
 
-pub fn Watch.check(edit self, container: Container, now: Size) {
+pub fn Watch.check(edit self, container: Container, needs_power: Bool, now: Size) {
   @door_checks = if container.door == @door { @door_checks + 1 } else { 1 }
   @door = container.door
-  needs_power = not container.is_plugged_in and @sees_harm_coming(container)
   @record = @record.after_check(now, alarm => @find(alarm, container.climate, needs_power))
-}
-
-fn Watch.sees_harm_coming(edit self, container: Container) -> Bool {
-  require not container.is_plugged_in
-
-  var lookout = @lookout else Lookout(container)
-  sees_harm = lookout.sees_harm_coming(container)
-  @lookout = lookout
-  sees_harm
 }
 
 fn Watch.find(self, alarm: Alarm, climate: Climate, needs_power: Bool) -> Finding {

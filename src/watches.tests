@@ -7,7 +7,7 @@ fn Watch.active(self) -> List<Alarm> { Alarm.all.filter(alarm => @record.is_acti
 
 fn alarms_at_first_check(container: Container) -> List<Alarm> {
   var watch = Watch()
-  watch.check(container, 1)
+  watch.check(container, needs_power: false, now: 1)
   watch.active()
 }
 
@@ -32,12 +32,6 @@ test "air has to be past a limit, by its unrounded reading" {
   expect alarms_for_air(Air { oxygen: 2, carbon_dioxide: 18.000001 }) == [:high_co2]
 }
 
-test "only an unplugged load needs power" {
-  container = Container(Load { kilograms: 20_000 }, 4.99)
-  expect alarms_at_first_check(container) == []
-  expect alarms_at_first_check(container.unplugged()) == [:needs_power]
-}
-
 test "a door's time starts again once it has been aired and opens" {
   var container = loaded(), watch = Watch()
   for _ in 0..600 { container = container.after_minute() }
@@ -50,7 +44,7 @@ test "a door's time starts again once it has been aired and opens" {
     now += 1
     if now == 200 { container.is_plugged_in = true }
     container = container.after_minute()
-    watch.check(container, now)
+    watch.check(container, needs_power: false, now: now)
     if container.door is :open { open_checks += 1 }
     expect watch.record.is_active(:door_waiting) == (now > 180 and container.door is :airing)
   }

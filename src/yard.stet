@@ -4,9 +4,11 @@ part limits_rule, log_rule, order_rule, supply_rule
 import server/saved_state
 import server/store
 import ./air { Air }
+import ./alarms { Record }
 import ./cherries { Limits, Load }
 import ./containers { Container, Door, Settings }
 import ./controller { Targets }
+import ./endurance { Lookout }
 import ./rejection { Rejection }
 import ./requests { Command, ContainerId, Order }
 import ./trips { Entry, interval_minutes, Tally, Trip }
@@ -17,6 +19,9 @@ const max_loaded = 2_000
 
 // What's remembered of every container that has ever been loaded.
 pub data History { last_order: Order, trip_count: Size }
+
+// A container, and the number of one of its trips.
+pub type TripKey = (ContainerId, Int)
 
 // A container, the number of one of its trips, and the number of an entry, which counts from 1.
 pub type EntryKey = (ContainerId, Int, Int)
@@ -29,6 +34,12 @@ pub type Yard {
 
   // By container and trip number. A trip that ended before these were kept has no row.
   pub readonly ended_limits: store.Table<(ContainerId, Int), Limits, store.OnDisk> = store.Table(),
+
+  // A running trip has its record with it. One that ended before there were alarms has no row.
+  pub readonly ended_records: store.Table<TripKey, Record, store.OnDisk> = store.Table(),
+
+  // These only save time, and are made again after a restart.
+  lookouts: store.Table<ContainerId, Lookout, store.Unsaved> = store.Table(),
 }
 
 pub Yard is store.Tables
@@ -149,7 +160,21 @@ fn Yard.end_trip(edit self, id: ContainerId) {
   }
 
   @ended_limits.insert((id, trip.number), trip.container.climate.load.limits())
+  @ended_records.insert((id, trip.number), trip.watch.record.ended())
+  @lookouts.remove(id)
   @trips.remove(id)
+}
+
+// ## Alarms
+
+pub fn Yard.record(self, id: ContainerId, number: Int) -> Record {
+  if not @has_trip(id, number) { fail Rejection.missing }
+  if @trips.get(id) is some(trip) and trip.number == number { return trip.watch.record }
+  @ended_records.get((id, number)) else Record {}
+}
+
+pub fn Yard.has_trip(self, id: ContainerId, number: Int) -> Bool {
+  1 <= number <= (@histories.get(id)?.trip_count else 0)
 }
 
 // ## Time
@@ -245,7 +270,18 @@ fn Yard.run_trip(edit self, id: ContainerId) {
     @log.insert((id, trip.number, @whole_intervals(trip)), entry)
   }
 
+  needs_power = @needs_power(id, trip.container)
+  trip.watch.check(trip.container, needs_power, @now)
   @trips.put(id, trip)
+}
+
+fn Yard.needs_power(edit self, id: ContainerId, container: Container) -> Bool {
+  if container.is_plugged_in { return false }
+
+  var lookout = @lookouts.get(id) else Lookout(container)
+  sees_harm = lookout.sees_harm_coming(container)
+  @lookouts.put(id, lookout)
+  sees_harm
 }
 
 fn Yard.whole_intervals(self, trip: Trip) -> Int { (@now - trip.start) / interval_minutes }
