@@ -39,17 +39,21 @@ pub fn estimate(container: Container) -> Estimate {
     none => result.minutes == 10_080
   }
 
+  look_ahead(container, horizon_minutes)
+}
+
+fn look_ahead(container: Container, horizon: Size) -> Estimate {
   if hazard_in(container.climate) is some(hazard) { return Estimate { minutes: 0, hazard } }
 
   var future = container.unplugged()
-  for minutes in 0..horizon_minutes {
+  for minutes in 0..horizon {
     invariant future == unplugged_for(container, minutes)
 
     future = future.after_minute()
     if hazard_in(future.climate) is some(hazard) { return Estimate { minutes, hazard } }
   }
 
-  Estimate { minutes: horizon_minutes, hazard: none }
+  Estimate { minutes: horizon, hazard: none }
 }
 
 fn hazard_in(climate: Climate) -> Hazard? {
@@ -60,40 +64,26 @@ fn hazard_in(climate: Climate) -> Hazard? {
   none
 }
 
-// ## Looking out for harm
+// ## Forecasts
 
-const warning_minutes = 120
+// An unplugged load needs power once its estimate is under this.
+pub const warning_minutes = 120
 
-// Tells, minute after minute, whether an unplugged container's estimate is under two hours. Making
-// the estimate each time would be too slow for a full yard, so this keeps a copy of the container
-// running that far ahead. The copy waits at the first minute that harms it.
-pub type Lookout {
-  present: Container,
-  future: Container,
-  lead: Int where 0 <= it <= warning_minutes,
-}
+// Making an estimate every minute would be too slow for a full yard. So a forecast is one that
+// looks only this far ahead, and is then counted down for as long as it settles the question.
+const forecast_minutes = 6 * 60
 
-pub fn Lookout.new(container: Container) -> Lookout {
-  Lookout { present: container, future: container, lead: 0 }
-}
-
-// This takes two steps of the simulation if the container is the last one a minute later. After
-// anything else, such as a command, it starts again.
-pub fn Lookout.sees_harm_coming(edit self, container: Container) -> Bool {
-  require not container.is_plugged_in
-
-  self = if @lead > 0 and @present.after_minute() == container {
-    Lookout { present: container, future: @future, lead: @lead - 1 }
-  } else {
-    Lookout(container)
+// `earlier` is the forecast from a minute ago, if only time has changed the container since then.
+pub fn forecast(container: Container, earlier: Estimate?) -> Estimate {
+  match earlier {
+    some(known)
+      if known.minutes > warning_minutes
+        or (known.minutes > 0 and known.hazard is not none) => Estimate {
+          ..known,
+          minutes: known.minutes - 1,
+        }
+    else => look_ahead(container, forecast_minutes)
   }
-
-  while hazard_in(@future.climate) is none {
-    if @lead == warning_minutes { return false }
-    self = Lookout { ..self, future: @future.after_minute(), lead: @lead + 1 }
-  }
-
-  true
 }
 
 // ## What the claims mean

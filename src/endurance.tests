@@ -35,48 +35,36 @@ test "a small load in a cool yard outlasts the horizon" {
   expect estimate(container) == Estimate { minutes: 10_080, hazard: none }
 }
 
-// ## Looking out for harm
+// ## Forecasts
 
-// Leaves a container unplugged, and returns the minutes at which the lookout sees harm coming.
-fn Lookout.warnings(edit self, edit container: Container, minutes: Size) -> List<Int> {
-  var warnings = List<Int>()
+// Leaves a container unplugged, and returns the minutes at which its forecast is under two hours.
+fn warnings_for(first: Container, minutes: Size) -> List<Int> {
+  var container = first.unplugged(), earlier: Estimate? = none, warnings = List<Int>()
   for minute in 1..=minutes {
-    container = container.unplugged().after_minute()
-    sees_harm = @sees_harm_coming(container)
-    expect sees_harm == (estimate(container).minutes < 120)
-    if sees_harm { warnings.push(minute) }
+    container = container.after_minute()
+    latest = forecast(container, earlier)
+    expect min(latest.minutes, 120) == min(look_ahead(container, 120).minutes, 120)
+    if latest.minutes < 120 { warnings.push(minute) }
+    earlier = latest
   }
 
   warnings
 }
 
-test "a lookout sees harm from two hours before it comes" {
-  var container = loaded(4, Settings { ambient: 28 }), lookout = Lookout(container)
+test "a forecast warns of harm from two hours before it comes" {
+  container = loaded(4, Settings { ambient: 28 })
   expect estimate(container).minutes == 724
-  warnings = lookout.warnings(edit container, 800)
+  warnings = warnings_for(container, 800)
   expect warnings.first() == 605 and warnings.size == 196
 }
 
-test "a lookout follows a load that cools from too warm to too cold" {
-  var container = Container(Load { kilograms: 2_000 }, 6), lookout = Lookout(container)
+test "a forecast follows a load that cools from too warm to too cold" {
+  var container = Container(Load { kilograms: 2_000 }, 6)
   container.set(Settings { ambient: -20 })
-  warnings = lookout.warnings(edit container, 1_500)
+  warnings = warnings_for(container, 1_500)
   expect warnings.first() == 1 and not warnings.has(600) and warnings.last() == 1_500
 }
 
-test "a lookout notices a command at the next minute" {
-  var container = loaded(4.9, Settings { ambient: -10 }), lookout = Lookout(container)
-  expect lookout.warnings(edit container, 2) == []
-  container.set(Settings { ambient: 50 })
-  expect lookout.warnings(edit container, 2) == [1, 2]
-  container.set(Settings { ambient: -10 })
-  expect lookout.warnings(edit container, 2) == []
-}
-
-test "a lookout agrees with the estimate, whatever it saw before" (containers: [Container; 2]) {
-  var lookout = Lookout(containers[0])
-  for first in containers {
-    var container = first
-    _ = lookout.warnings(edit container, 3)
-  }
+test "a forecast that's counted down warns just when a fresh look would" (container: Container) {
+  _ = warnings_for(container, 400)
 }

@@ -612,6 +612,18 @@ test "only an unplugged load needs power, and a restart doesn't delay that" {
   })
 }
 
+test "a command that changes how long an unplugged load has tells at the next check" {
+  with_server(() => {
+    tell_all(["LOAD A seq=1 kg=20000 fruit=4.9 ambient=-10", "UNPLUG A seq=2", "ADVANCE 2"])
+    tell_all(["SET A seq=3 ambient=50", "ADVANCE 4", "SET A seq=4 ambient=-10", "ADVANCE 6"])
+    expect body("RECORD A trip=1") == "alarm=needs_power active=no first=3 last=4 minutes=2"
+
+    tell_all(["LOAD B seq=1 kg=20000 fruit=4 ambient=28", "UNPLUG B seq=2", "ADVANCE 8"])
+    tell_all(["OPEN B seq=3", "ADVANCE 11", "CLOSE B seq=4", "ADVANCE 13"])
+    expect body("RECORD B trip=1") == "alarm=needs_power active=no first=9 last=11 minutes=3"
+  })
+}
+
 test "a door that never gets aired raises an alarm after three hours" {
   with_server(() => {
     tell("LOAD W seq=1 kg=28000 fruit=22 target=22 warm_limit=25 ambient=30")

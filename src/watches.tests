@@ -7,7 +7,7 @@ fn Watch.active(self) -> List<Alarm> { Alarm.all.filter(alarm => @record.is_acti
 
 fn alarms_at_first_check(container: Container) -> List<Alarm> {
   var watch = Watch()
-  watch.check(container, needs_power: false, now: 1)
+  watch.check(container, 1)
   watch.active()
 }
 
@@ -23,7 +23,7 @@ test "fruit has to be over 0.01 °C past a limit, by its unrounded reading" {
 // No load is sure to reach such exact air, so this goes around the container.
 fn alarms_for_air(air: Air) -> List<Alarm> {
   climate = Climate { ..loaded().climate, air }
-  Alarm.all.filter(alarm => Watch().find(alarm, climate, needs_power: false) is :holds(_))
+  Alarm.all.filter(alarm => Watch().find(alarm, climate) is :holds(_))
 }
 
 test "air has to be past a limit, by its unrounded reading" {
@@ -44,7 +44,7 @@ test "a door's time starts again once it has been aired and opens" {
     now += 1
     if now == 200 { container.is_plugged_in = true }
     container = container.after_minute()
-    watch.check(container, needs_power: false, now: now)
+    watch.check(container, now)
     if container.door is :open { open_checks += 1 }
     expect watch.record.is_active(:door_waiting) == (now > 180 and container.door is :airing)
   }

@@ -8,7 +8,6 @@ import ./alarms { Record }
 import ./cherries { Limits, Load }
 import ./containers { Container, Door, Settings }
 import ./controller { Targets }
-import ./endurance { Lookout }
 import ./rejection { Rejection }
 import ./requests { Command, ContainerId, Order }
 import ./trips { Entry, interval_minutes, Tally, Trip }
@@ -37,9 +36,6 @@ pub type Yard {
 
   // A running trip has its record with it. One that ended before there were alarms has no row.
   pub readonly ended_records: store.Table<TripKey, Record, store.OnDisk> = store.Table(),
-
-  // These only save time, and are made again after a restart.
-  lookouts: store.Table<ContainerId, Lookout, store.Unsaved> = store.Table(),
 }
 
 pub Yard is store.Tables
@@ -132,7 +128,10 @@ pub fn Yard.carry_out(edit self, id: ContainerId, order: Order) {
 }
 
 fn Yard.edit_container(edit self, id: ContainerId, make_edit: fn(edit Container) fails Rejection) {
-  if not @trips.update(id, trip => make_edit(edit trip.container)) { fail Rejection.empty }
+  var trip = @trips.get(id) else fail Rejection.empty
+  make_edit(edit trip.container)
+  trip.watch.drop_forecast()
+  @trips.put(id, trip)
 }
 
 fn Yard.start_trip(edit self, id: ContainerId, trip: Trip) {
@@ -161,7 +160,6 @@ fn Yard.end_trip(edit self, id: ContainerId) {
 
   @ended_limits.insert((id, trip.number), trip.container.climate.load.limits())
   @ended_records.insert((id, trip.number), trip.watch.record.ended())
-  @lookouts.remove(id)
   @trips.remove(id)
 }
 
@@ -270,18 +268,8 @@ fn Yard.run_trip(edit self, id: ContainerId) {
     @log.insert((id, trip.number, @whole_intervals(trip)), entry)
   }
 
-  needs_power = @needs_power(id, trip.container)
-  trip.watch.check(trip.container, needs_power, @now)
+  trip.watch.check(trip.container, @now)
   @trips.put(id, trip)
-}
-
-fn Yard.needs_power(edit self, id: ContainerId, container: Container) -> Bool {
-  if container.is_plugged_in { return false }
-
-  var lookout = @lookouts.get(id) else Lookout(container)
-  sees_harm = lookout.sees_harm_coming(container)
-  @lookouts.put(id, lookout)
-  sees_harm
 }
 
 fn Yard.whole_intervals(self, trip: Trip) -> Int { (@now - trip.start) / interval_minutes }
