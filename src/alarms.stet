@@ -92,3 +92,9 @@ fn Record.active_summary(self, alarm: Alarm, now: Size, reading: Reading?) -> Su
 fn Alarm.worse_of(self, one: Reading, other: Reading) -> Reading {
   if self is :too_cold | :low_o2 { min(one, other) } else { max(one, other) }
 }
+
+// ## Being seen
+
+pub fn Record.acknowledged(self, upto: Size) -> Record {
+  Record { ..self, acked: max(@acked, upto) }
+}

@@ -677,3 +677,52 @@ test "a door's time goes on through a power failure, and through being shut betw
     expect body("RECORD B trip=2") == "alarm=door_open active=yes first=63 last=63 minutes=1"
   })
 }
+
+// ## Acknowledging
+
+test "an ACK only ever raises what's been seen, and uses up no number" {
+  with_server(() => {
+    tell_all(["LOAD C1 seq=1 kg=20000 fruit=10", "ADVANCE 20"])
+    if each(false, true) { tell_all(["END C1 seq=2", "LOAD C1 seq=3 kg=1 fruit=0"]) }
+    (status, alarms) = (ask("STATUS C1"), body("RECORD C1 trip=1"))
+
+    expect ask("ACK C1 trip=1 upto=21") == "ERR range"
+    for trip in [0, 3] { expect ask("ACK C1 trip={trip} upto=21") == "ERR missing" }
+    for (upto, acked) in [(5, 5), (20, 20), (20, 20), (5, 20)] {
+      expect ask("ACK C1 trip=1 upto={upto}")
+        == "OK container=C1 trip=1 now=20 checked=20 acked={acked}\n{alarms}"
+    }
+
+    expect ask("STATUS C1") == status
+  })
+}
+
+test "whatever fails, a confirmed ACK is kept" {
+  has_ended = each(false, true)
+  with_server(() => {
+    tell_all(["LOAD C1 seq=1 kg=20000 fruit=10", "ADVANCE 5"])
+    if has_ended { tell("END C1 seq=2") }
+    reply = simulate(() => ask("ACK C1 trip=1 upto=4"))
+
+    acked = number(ask("RECORD C1 trip=1", "later"), "acked")
+    expect acked == 4 or (acked == 0 and not reply.starts_with("OK"))
+  })
+}
+
+test "a repeat doesn't confirm an ACK that isn't on disk yet" {
+  with_server(() => {
+    tell_all(["LOAD C1 seq=1 kg=20000 fruit=10", "ADVANCE 5"])
+    set_disk_fault(:slow(5s))
+    for client in ["first", "repeat"] {
+      udp_connect_to(client, 8090)
+      expect write_bytes(client, "#t ACK C1 trip=1 upto=4", 1s).bytes().is_empty()
+    }
+
+    expect number(ask("RECORD C1 trip=1"), "acked") == 0
+    expect write_bytes("repeat", "#t ACK C1 trip=1 upto=4", 30s).bytes().starts_with("OK ")
+    set_disk_fault(:ok)
+    power_loss()
+    start([])
+    expect number(ask("RECORD C1 trip=1", "later"), "acked") == 4
+  })
+}

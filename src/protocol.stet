@@ -22,6 +22,7 @@ pub fn parse(text: Str) -> Request {
     ["STATUS", id] => :status(parse_id(id))
     ["LOG", id, ..] => parse_log(id, words[2..])
     ["RECORD", id, ..] => parse_record(id, words[2..])
+    ["ACK", id, ..] => parse_ack(id, words[2..])
     ["LOAD", id, ..] => parse_order(id, words[2..], fields => {
       load = parse_load(edit fields)
       fruit = fields.decimal<Celsius>("fruit") else fail Rejection.syntax
@@ -40,7 +41,7 @@ pub fn parse(text: Str) -> Request {
 
 fn is_verb(word: Str) -> Bool {
   word is "TIME" | "ADVANCE" | "STATUS" | "LOG" | "LOAD" | "SET" | "UNPLUG" | "PLUG" | "OPEN"
-    | "CLOSE" | "END" | "RECORD"
+    | "CLOSE" | "END" | "RECORD" | "ACK"
 }
 
 fn parse_log(id: Str, words: [Str]) -> Request {
@@ -56,6 +57,14 @@ fn parse_record(id: Str, words: [Str]) -> Request {
   trip = fields.whole("trip")
   fields.finish()
   :record(parse_id(id), trip)
+}
+
+fn parse_ack(id: Str, words: [Str]) -> Request {
+  var fields = Fields.parse(words)
+  trip = fields.whole("trip")
+  upto = fields.whole("upto")
+  fields.finish()
+  :acknowledge(parse_id(id), trip, upto)
 }
 
 fn parse_order(

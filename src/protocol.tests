@@ -36,8 +36,21 @@ test "no datagram makes the parser panic" (datagram: List<u8>, text: Text) {
 
 expect parse("RECORD C1 trip=2") == :record("C1", 2)
 expect parse("RECORD C1 trip=-1") fails :range
+expect parse("ACK C1 upto=9 trip=2") == :acknowledge("C1", 2, 9)
+expect parse("ACK C1 trip=1 upto=-1") fails :range
 
 test "a request about alarms is refused if a field is missing, repeated, unexpected or malformed" {
-  request = each("RECORD", "RECORD C1", "RECORD C1 trip=x", "RECORD C1 trip=1 after=0")
+  request = each(
+    "RECORD",
+    "RECORD C1",
+    "RECORD C1 trip=x",
+    "RECORD C1 trip=1 after=0",
+    "ACK",
+    "ACK C1 trip=1",
+    "ACK C1 upto=1",
+    "ACK C1 trip=1 upto=1.5",
+    "ACK C1 trip=1 upto=1 upto=1",
+    "ACK C1 trip=1 upto=1 seq=2",
+  )
   expect parse(request) fails :syntax
 }

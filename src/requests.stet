@@ -14,6 +14,7 @@ pub type Request =
   | status(id: ContainerId)
   | log(id: ContainerId, trip: Size, after: Size)
   | record(id: ContainerId, trip: Size)
+  | acknowledge(id: ContainerId, trip: Size, upto: Size)
   | order(id: ContainerId, order: Order)
 
 pub type Command =

@@ -77,6 +77,14 @@ fn respond(request: Request) -> Text {
     :record(id, trip) => replies.trip_record(
       store.read_state(database.state(), state => reports.trip_record(state, id, trip))
     )
+    :acknowledge(id, trip, upto) => {
+      report = database.change(rules.no_caller(), (state, _) => {
+        state.acknowledge(id, trip, upto)
+        reports.trip_record(state, id, trip)
+      })
+
+      replies.trip_record(report)
+    }
     :order(id, order) => {
       report = database.change(rules.no_caller(), (state, _) => {
         state.carry_out(id, order)

@@ -36,6 +36,8 @@ pub fn Watch.check(edit self, container: Container, now: Size) {
   @record = @record.after_check(now, alarm => @find(alarm, container.climate))
 }
 
+pub fn Watch.acknowledge(edit self, upto: Size) { @record = @record.acknowledged(upto) }
+
 // A command may change what's to come for the container.
 pub fn Watch.drop_forecast(edit self) { @forecast = none }
 

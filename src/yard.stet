@@ -34,7 +34,8 @@ pub type Yard {
   // By container and trip number. A trip that ended before these were kept has no row.
   pub readonly ended_limits: store.Table<(ContainerId, Int), Limits, store.OnDisk> = store.Table(),
 
-  // A running trip has its record with it. One that ended before there were alarms has no row.
+  // A running trip has its record with it. One that ended before there were alarms has no row
+  // until it's acknowledged.
   pub readonly ended_records: store.Table<TripKey, Record, store.OnDisk> = store.Table(),
 }
 
@@ -169,6 +170,18 @@ pub fn Yard.record(self, id: ContainerId, number: Int) -> Record {
   if not @has_trip(id, number) { fail Rejection.missing }
   if @trips.get(id) is some(trip) and trip.number == number { return trip.watch.record }
   @ended_records.get((id, number)) else Record {}
+}
+
+// Notes that someone has seen a trip's alarms up to that minute.
+pub fn Yard.acknowledge(edit self, id: ContainerId, number: Int, upto: Size) {
+  record = @record(id, number)
+  if upto > @now { fail Rejection.range }
+
+  if @trips.get(id)?.number == number {
+    _ = @trips.update(id, trip => trip.watch.acknowledge(upto))
+  } else {
+    @ended_records.put((id, number), record.acknowledged(upto))
+  }
 }
 
 pub fn Yard.has_trip(self, id: ContainerId, number: Int) -> Bool {
