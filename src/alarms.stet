@@ -98,3 +98,11 @@ fn Alarm.worse_of(self, one: Reading, other: Reading) -> Reading {
 pub fn Record.acknowledged(self, upto: Size) -> Record {
   Record { ..self, acked: max(@acked, upto) }
 }
+
+pub fn Record.is_past(self, alarm: Alarm) -> Bool {
+  @summary(alarm) is some(summary) and not summary.is_active and summary.last > @acked
+}
+
+pub fn Record.needs_attention(self) -> Bool {
+  Alarm.all.any(alarm => @is_active(alarm) or @is_past(alarm))
+}

@@ -628,6 +628,7 @@ test "a door that never gets aired raises an alarm after three hours" {
   with_server(() => {
     tell("LOAD W seq=1 kg=28000 fruit=22 target=22 warm_limit=25 ambient=30")
     tell_all(["ADVANCE 600", "OPEN W seq=2", "ADVANCE 780"])
+    expect ask("ALARMS") == "OK now=780 listed=0"
     expect body("RECORD W trip=1") == ""
     tell("ADVANCE 1440")
     expect body("RECORD W trip=1")
@@ -641,6 +642,7 @@ test "a load that's held at its limit has an alarm only until it gets there" {
     tell("LOAD E seq=1 kg=20000 fruit=4 ambient=28")
     tell("LOAD F seq=1 kg=20000 fruit=-2 ambient=-10")
     for day in 1..=14 { tell("ADVANCE {day * 1440}") }
+    expect fields(ask("ALARMS"), "now listed") == "20160 2"
     expect fields(ask("STATUS D"), "fruit hazard") == "5.00 too_warm"
     expect body("RECORD D trip=1")
       == "alarm=too_warm active=no first=1 last=723 minutes=723 worst=5.99"
@@ -654,6 +656,7 @@ test "a load that suffocated keeps its record once its trip has ended" {
   with_server(() => {
     tell("LOAD G seq=1 kg=28000 fruit=20 target=20 warm_limit=30 ambient=20")
     tell_all(["UNPLUG G seq=2", "ADVANCE 1440", "END G seq=3", "ADVANCE 1500"])
+    expect body("ALARMS") == "container=G trip=1 active=none past=low_o2,high_co2,needs_power"
     expect ask("RECORD G trip=1") == """
       OK container=G trip=1 now=1500 checked=1440 acked=0
       alarm=low_o2 active=no first=872 last=1440 minutes=569 worst=0.12
@@ -724,5 +727,113 @@ test "a repeat doesn't confirm an ACK that isn't on disk yet" {
     power_loss()
     start([])
     expect number(ask("RECORD C1 trip=1", "later"), "acked") == 4
+  })
+}
+
+// ## The list of trips that need attention
+
+test "a forgotten plug stays listed, through its trip's end and crashes, until it has been seen" {
+  with_server(() => {
+    tell_all(["LOAD A seq=1 kg=20000 fruit=4 ambient=28", "UNPLUG A seq=2", "ADVANCE 604"])
+    expect ask("ALARMS") == "OK now=604 listed=0"
+    tell("ADVANCE 605")
+    expect body("ALARMS") == "container=A trip=1 active=needs_power past=none"
+    tell_all(["ADVANCE 1000", "PLUG A seq=3"])
+    expect body("ALARMS") == "container=A trip=1 active=too_warm,needs_power past=none"
+    tell("ADVANCE 1001")
+    expect ask("ALARMS")
+      == "OK now=1001 listed=1\ncontainer=A trip=1 active=too_warm past=needs_power"
+
+    tell_all(["ADVANCE 1440", "END A seq=4", "LOAD A seq=5 kg=20000 fruit=0"])
+    kill()
+    start([])
+    expect body("ALARMS") == "container=A trip=1 active=none past=too_warm,needs_power"
+    tell("ACK A trip=1 upto=1000")
+    expect body("ALARMS") == "container=A trip=1 active=none past=too_warm"
+    expect ask("ACK A trip=1 upto=1441") == "ERR range"
+    expect ask("ACK A trip=3 upto=0") == "ERR missing"
+
+    tell("ACK A trip=1 upto=1440")
+    kill()
+    start([])
+    expect ask("ALARMS") == "OK now=1440 listed=0"
+    expect ask("ACK A trip=1 upto=1000")
+      == "OK container=A trip=1 now=1440 checked=1440 acked=1440\n{forgotten_plug_alarms}"
+    expect fields(ask("STATUS A"), "seq") == "5"
+  })
+}
+
+test "an ACK neither hides an active alarm, nor covers one that comes back" {
+  with_server(() => {
+    tell_all(["LOAD B seq=1 kg=20000 fruit=0 ambient=30", "OPEN B seq=2", "ADVANCE 30"])
+    expect ask("ALARMS") == "OK now=30 listed=0"
+    for request in ["ADVANCE 31", "ACK B trip=1 upto=31", "CLOSE B seq=3"] {
+      tell(request)
+      expect body("ALARMS") == "container=B trip=1 active=door_open past=none"
+    }
+
+    tell("ADVANCE 32")
+    expect ask("ALARMS") == "OK now=32 listed=0"
+    tell_all(["OPEN B seq=4", "ADVANCE 70", "CLOSE B seq=5", "ADVANCE 71"])
+    expect body("ACK B trip=1 upto=31") == "alarm=door_open active=no first=31 last=70 minutes=9"
+    expect body("ALARMS") == "container=B trip=1 active=none past=door_open"
+  })
+}
+
+test "ending a trip whose alarms have been seen takes it off the list at once" {
+  with_server(() => {
+    tell_all(["LOAD C seq=1 kg=20000 fruit=10", "ADVANCE 5", "ACK C trip=1 upto=5", "END C seq=2"])
+    expect ask("ALARMS") == "OK now=5 listed=0"
+  })
+}
+
+// Returns the named fields of each trip that a request lists.
+fn listed(request: Str, names: Str) -> Text {
+  body(request).lines().map(line => fields(line, names)).join(", ")
+}
+
+test "the list comes in pages" {
+  with_server(() => {
+    for n in 1..=10 { tell("LOAD C{n} seq=1 kg=20000 fruit=10") }
+    expect ask("ALARMS") == "OK now=0 listed=0"
+    tell("ADVANCE 1")
+    for request in ["ALARMS", "ALARMS after=C7 trip=1"] {
+      expect number(ask(request), "listed") == 10
+    }
+
+    expect listed("ALARMS", "container") == "C1, C10, C2, C3, C4, C5, C6, C7"
+    expect listed("ALARMS after=C7 trip=1", "container") == "C8, C9"
+    expect ask("ALARMS after=Z trip=1") == "OK now=1 listed=10"
+    expect ask("ALARMS after=C7") == "ERR syntax"
+  })
+}
+
+test "the list is in ASCII order of ids, and then in order of trips" {
+  with_server(() => {
+    for id in ["a", "B-", "9", "-"] { tell("LOAD {id} seq=1 kg=20000 fruit=10") }
+    for trip in 1..=10 {
+      tell("LOAD B seq={trip * 2 - 1} kg=20000 fruit=10")
+      tell_all(["ADVANCE {trip}", "END B seq={trip * 2}"])
+    }
+
+    expect listed("ALARMS", "container trip") == "- 1, 9 1, B 1, B 2, B 3, B 4, B 5, B 6"
+    expect listed("ALARMS after=B trip=8", "container trip") == "B 9, B 10, B- 1, a 1"
+    expect listed("ALARMS after=B- trip=0", "container trip") == "B- 1, a 1"
+  })
+}
+
+test "whatever fails while clients advance, end and acknowledge at once, no alarm is lost" {
+  with_server(() => {
+    tell_all(["LOAD C seq=1 kg=20000 fruit=10", "ADVANCE 5"])
+    requests = ["ADVANCE 25", "END C seq=2", "ACK C trip=1 upto=5"]
+    _ = simulate(() => tasks.map_index(3, i => ask(requests[i], "client-{i}")))
+
+    // Each is sent again. The trip has then ended, perhaps after minutes that nobody has seen.
+    for request in requests { expect ask(request, "later").starts_with("OK ") }
+    last = number(ask("STATUS C", "later").lines().last() else "", "end")
+    expect fields(ask("RECORD C trip=1", "later"), "checked acked active first last minutes")
+      == "{last} 5 no 1 {last} {last}"
+    unseen = "listed=1\ncontainer=C trip=1 active=none past=too_warm"
+    expect ask("ALARMS", "later") == "OK now=25 {if last > 5 { unseen } else { "listed=0" }}"
   })
 }

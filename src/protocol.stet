@@ -23,6 +23,8 @@ pub fn parse(text: Str) -> Request {
     ["LOG", id, ..] => parse_log(id, words[2..])
     ["RECORD", id, ..] => parse_record(id, words[2..])
     ["ACK", id, ..] => parse_ack(id, words[2..])
+    ["ALARMS"] => :alarms(none)
+    ["ALARMS", ..] => parse_alarms(words[1..])
     ["LOAD", id, ..] => parse_order(id, words[2..], fields => {
       load = parse_load(edit fields)
       fruit = fields.decimal<Celsius>("fruit") else fail Rejection.syntax
@@ -65,6 +67,14 @@ fn parse_ack(id: Str, words: [Str]) -> Request {
   upto = fields.whole("upto")
   fields.finish()
   :acknowledge(parse_id(id), trip, upto)
+}
+
+fn parse_alarms(words: [Str]) -> Request {
+  var fields = Fields.parse(words)
+  id = fields.text("after")
+  trip = fields.whole("trip")
+  fields.finish()
+  :alarms((parse_id(id), trip))
 }
 
 fn parse_order(
@@ -122,10 +132,12 @@ fn Fields.parse(words: [Str]) -> Fields {
   Fields { unread }
 }
 
-// Reads a whole number that the request has to have.
-fn Fields.whole(edit self, name: Str) -> Size {
-  parse_whole(@unread.swap_remove(name) else fail Rejection.syntax)
+// Reads a field that the request has to have.
+fn Fields.text(edit self, name: Str) -> Text {
+  @unread.swap_remove(name) else fail Rejection.syntax
 }
+
+fn Fields.whole(edit self, name: Str) -> Size { parse_whole(@text(name)) }
 
 // Reads a decimal that the request may leave out.
 fn Fields.decimal<D: Decimal>(edit self, name: Str) -> D? {

@@ -38,6 +38,8 @@ expect parse("RECORD C1 trip=2") == :record("C1", 2)
 expect parse("RECORD C1 trip=-1") fails :range
 expect parse("ACK C1 upto=9 trip=2") == :acknowledge("C1", 2, 9)
 expect parse("ACK C1 trip=1 upto=-1") fails :range
+expect parse("ALARMS trip=0 after=C1") == :alarms(("C1", 0))
+expect parse("ALARMS after=C1 trip=-1") fails :range
 
 test "a request about alarms is refused if a field is missing, repeated, unexpected or malformed" {
   request = each(
@@ -51,6 +53,12 @@ test "a request about alarms is refused if a field is missing, repeated, unexpec
     "ACK C1 trip=1 upto=1.5",
     "ACK C1 trip=1 upto=1 upto=1",
     "ACK C1 trip=1 upto=1 seq=2",
+    "ALARMS C1",
+    "ALARMS after=C1",
+    "ALARMS trip=1",
+    "ALARMS after= trip=1",
+    "ALARMS after=C_1 trip=1",
+    "ALARMS after=C1 trip=1 upto=1",
   )
   expect parse(request) fails :syntax
 }

@@ -5,7 +5,7 @@ import ./cherries { Limits }
 import ./containers { Container }
 import ./endurance
 import ./physics { Activity, Climate }
-import ./reports { LogPage, Status, TripRecord }
+import ./reports { AlarmPage, LogPage, Status, TripRecord }
 import ./trips { Entry }
 import ./units { Celsius, Hundredths }
 
@@ -75,6 +75,22 @@ fn alarm_line(alarm: Alarm, summary: Summary) -> Text {
   "alarm={alarm.name} active={if summary.is_active { "yes" } else { "no" }}"
     + " first={summary.first} last={summary.last} minutes={summary.minutes}"
     + (summary.worst.map(worst => " worst={shown(worst)}") else "")
+}
+
+pub fn alarm_page(page: AlarmPage) -> Text {
+  heading = "now={page.now} listed={page.listed}"
+  ([heading] + page.trips.map(report => listed_line(report))).join("\n")
+}
+
+fn listed_line(report: TripRecord) -> Text {
+  active = alarm_names(alarm => report.record.is_active(alarm))
+  past = alarm_names(alarm => report.record.is_past(alarm))
+  "container={report.id} trip={report.trip} active={active} past={past}"
+}
+
+fn alarm_names(is_wanted: fn(Alarm) -> Bool) -> Text {
+  names = Alarm.all.filter(is_wanted).map(alarm => alarm.name)
+  if names.is_empty() { "none" } else { names.join(",") }
 }
 
 fn on_or_off(is_on: Bool) -> Str {

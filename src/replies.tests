@@ -1,3 +1,4 @@
+import ./alarms { Record }
 import ./talk
 import ./trips { Tally }
 
@@ -44,4 +45,32 @@ test "the longest replies fit in a datagram" (container: Container) {
 
   page.entries.truncate(reports.entries_per_status)
   expect status(Status { now: huge, sequence: huge, container, log: page }).size <= room
+}
+
+test "the longest replies about alarms fit in a datagram" {
+  huge = 1 << 55
+  summary = Summary {
+    is_active: each(false, true),
+    first: huge,
+    last: huge,
+    minutes: huge,
+    worst: -20,
+  }
+
+  record = Record {
+    checked: huge,
+    acked: huge - 1,
+    too_warm: summary,
+    too_cold: summary,
+    low_o2: summary,
+    high_co2: summary,
+    needs_power: summary,
+    door_open: summary,
+    door_waiting: summary,
+  }
+
+  report = TripRecord { id: "C".repeat(32), trip: huge, now: huge, record }
+  page = AlarmPage { now: huge, listed: huge, trips: List.filled(reports.trips_per_page, report) }
+  room = talk.max_datagram_size - "OK #{"t".repeat(32)} \n".size
+  expect trip_record(report).size <= room and alarm_page(page).size <= room
 }

@@ -3,13 +3,14 @@ import ./alarms { Record }
 import ./cherries { Limits }
 import ./containers { Container }
 import ./rejection { Rejection }
-import ./requests { ContainerId }
+import ./requests { ContainerId, TripKey }
 import ./trips { Entry }
 import ./yard { Yard }
 
 // With these, any reply fits in one datagram.
 pub const entries_per_status = 4
 pub const entries_per_page = 8
+pub const trips_per_page = 8
 
 // `entry_count` is for the whole trip, and each of `entries` comes with its number. `limits` is
 // none if the trip ended before they were kept.
@@ -76,4 +77,13 @@ pub data TripRecord { id: ContainerId, trip: Int, now: Size, record: Record }
 
 pub fn trip_record(state: Yard, id: ContainerId, trip: Int) -> TripRecord {
   TripRecord { id, trip, now: state.now, record: state.record(id, trip) }
+}
+
+// `listed` is for the whole yard.
+pub data AlarmPage { now: Size, listed: Size, trips: List<TripRecord> }
+
+pub fn alarm_page(state: Yard, after: TripKey?) -> AlarmPage {
+  keys = state.listed.all().after(after).limit(trips_per_page).keys()
+  trips = keys.map(((id, trip)) => trip_record(state, id, trip))
+  AlarmPage { now: state.now, listed: state.listed.size(), trips }
 }

@@ -5,6 +5,9 @@ import ./units { Ambient }
 
 pub type ContainerId = Text where is_name(it)
 
+// A container, and the number of one of its trips.
+pub type TripKey = (ContainerId, Int)
+
 // The client picks a tag for each request, and the reply repeats it.
 pub type Tag = Text where is_name(it)
 
@@ -15,6 +18,7 @@ pub type Request =
   | log(id: ContainerId, trip: Size, after: Size)
   | record(id: ContainerId, trip: Size)
   | acknowledge(id: ContainerId, trip: Size, upto: Size)
+  | alarms(after: TripKey?)
   | order(id: ContainerId, order: Order)
 
 pub type Command =

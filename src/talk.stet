@@ -85,6 +85,9 @@ fn respond(request: Request) -> Text {
 
       replies.trip_record(report)
     }
+    :alarms(after) => replies.alarm_page(
+      store.read_state(database.state(), state => reports.alarm_page(state, after))
+    )
     :order(id, order) => {
       report = database.change(rules.no_caller(), (state, _) => {
         state.carry_out(id, order)

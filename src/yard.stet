@@ -9,7 +9,7 @@ import ./cherries { Limits, Load }
 import ./containers { Container, Door, Settings }
 import ./controller { Targets }
 import ./rejection { Rejection }
-import ./requests { Command, ContainerId, Order }
+import ./requests { Command, ContainerId, Order, TripKey }
 import ./trips { Entry, interval_minutes, Tally, Trip }
 import ./units { Ambient }
 
@@ -19,11 +19,11 @@ const max_loaded = 2_000
 // What's remembered of every container that has ever been loaded.
 pub data History { last_order: Order, trip_count: Size }
 
-// A container, and the number of one of its trips.
-pub type TripKey = (ContainerId, Int)
-
 // A container, the number of one of its trips, and the number of an entry, which counts from 1.
 pub type EntryKey = (ContainerId, Int, Int)
+
+// The key says it all.
+pub data Listing {}
 
 pub type Yard {
   pub readonly now: Size = 0,  // Simulated minutes since the yard was created.
@@ -37,6 +37,9 @@ pub type Yard {
   // A running trip has its record with it. One that ended before there were alarms has no row
   // until it's acknowledged.
   pub readonly ended_records: store.Table<TripKey, Record, store.OnDisk> = store.Table(),
+
+  // The trips that need attention, so that listing them doesn't take reading every record.
+  pub readonly listed: store.Table<TripKey, Listing, store.OnDisk> = store.Table(),
 }
 
 pub Yard is store.Tables
@@ -160,7 +163,9 @@ fn Yard.end_trip(edit self, id: ContainerId) {
   }
 
   @ended_limits.insert((id, trip.number), trip.container.climate.load.limits())
-  @ended_records.insert((id, trip.number), trip.watch.record.ended())
+  record = trip.watch.record.ended()
+  @ended_records.insert((id, trip.number), record)
+  @relist((id, trip.number), trip.watch.record, record)
   @trips.remove(id)
 }
 
@@ -181,6 +186,17 @@ pub fn Yard.acknowledge(edit self, id: ContainerId, number: Int, upto: Size) {
     _ = @trips.update(id, trip => trip.watch.acknowledge(upto))
   } else {
     @ended_records.put((id, number), record.acknowledged(upto))
+  }
+
+  @relist((id, number), record, record.acknowledged(upto))
+}
+
+// Keeps the list in step with a change to a trip's record.
+fn Yard.relist(edit self, key: TripKey, earlier: Record, record: Record) {
+  match (earlier.needs_attention(), record.needs_attention()) {
+    (false, true) => @listed.put(key, Listing {})
+    (true, false) => @listed.remove(key)
+    else => {}
   }
 }
 
@@ -281,7 +297,9 @@ fn Yard.run_trip(edit self, id: ContainerId) {
     @log.insert((id, trip.number, @whole_intervals(trip)), entry)
   }
 
+  earlier = trip.watch.record
   trip.watch.check(trip.container, @now)
+  @relist((id, trip.number), earlier, trip.watch.record)
   @trips.put(id, trip)
 }
 
