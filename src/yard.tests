@@ -1,9 +1,12 @@
 import ./air { Air }
+import ./alarms { Alarm, Summary }
 import ./cherries { Limits, Load }
 import ./containers { Settings }
+import ./endurance
 import ./reports
 import ./requests { Command }
 import ./trips { Tally }
+import ./units { Reading }
 
 type Slot = Int where 0 <= it <= 1
 type Pause = Int where 0 <= it <= 50
@@ -85,6 +88,123 @@ test "each log matches a diary of its trip, whatever is delivered again" (steps:
       }
     }
   }
+}
+
+// ## Alarms
+
+type Shift = Int where 0 <= it <= 100
+
+// An ACK picks any trip that there has been, and reaches back some way from now, as a late one
+// does.
+type AlarmStep = command(Slot, Command) | ack(pick: u8, age: Pause) | wait(Shift)
+
+// A slow model of a trip's alarms, which keeps the container as each check saw it.
+data Film {
+  key: TripKey,
+  start: Size,
+  has_ended: Bool = false,
+  acked: Int = 0,
+  frames: List<Container> = [],
+}
+
+fn Film.holds(self, alarm: Alarm, at: Int) -> Bool {
+  container = @frames[at]
+  climate = container.climate
+  match alarm {
+    :too_warm => climate.fruit - climate.load.warm_limit > 0.01
+    :too_cold => climate.load.freezing_limit - climate.fruit > 0.01
+    :low_o2 => climate.air.oxygen < 2
+    :high_co2 => climate.air.carbon_dioxide > 18
+    :needs_power => not container.is_plugged_in and endurance.estimate(container).minutes < 120
+    :door_open => at >= 30 and @frames[at - 30..at + 1].all(frame => frame.door is :open)
+    :door_waiting => at >= 180 and @frames[at - 180..at + 1].all(frame => frame.door is :airing)
+  }
+}
+
+fn Film.summary(self, alarm: Alarm) -> Summary? {
+  var held = List<Int>()
+  for at in 0..@frames.size {
+    if @holds(alarm, at) { held.push(at) }
+  }
+
+  (first, last) = (try held.first(), try held.last())
+  climates = held.map(at => @frames[at].climate)
+  worst = match alarm {
+    :too_warm => climates.map(climate => climate.fruit.units).max()
+    :too_cold => climates.map(climate => climate.fruit.units).min()
+    :low_o2 => climates.map(climate => climate.air.oxygen.units).min()
+    :high_co2 => climates.map(climate => climate.air.carbon_dioxide.units).max()
+    else => none
+  }
+
+  Summary {
+    is_active: not @has_ended and last == @frames.size - 1,
+    first: @start + first + 1,
+    last: @start + last + 1,
+    minutes: held.size,
+    worst: worst.map(units => Reading.units(units)),
+  }
+}
+
+// C1 is about to get too warm, and C10 has nearly used up its air. Both are unplugged.
+const troubled_start: List<AlarmStep> = [
+  :command(1, :load(Load { kilograms: 28_000 }, 40, Settings {})),
+  :command(1, :unplug),
+  :wait(100),
+  :command(1, :open),
+  :command(0, :load(Load { kilograms: 20_000 }, 4.8, Settings {})),
+  :command(0, :unplug),
+]
+
+test "the records and the list match a film of each trip" (steps: List<AlarmStep>) {
+  var state = Yard {}, films = List<Film>()
+  for step in troubled_start + steps {
+    match step {
+      :command(slot, command) => {
+        id = ids[slot]
+        sequence = (state.histories.get(id)?.last_order.sequence else 0) + 1
+        if not state.accepts(id, Order { sequence, command }) { continue }
+        if command is :load(_, _, _) {
+          films.push(Film {
+            key: (id, films.count(film => film.key.0 == id) + 1),
+            start: state.now,
+          })
+        }
+
+        edit film = films.last_where(each => each.key.0 == id) else panic("it was never loaded")
+        if command is :end { film.has_ended = true }
+      }
+      :ack(pick, age) => {
+        edit film = films[Int(pick) % films.size]
+        state.acknowledge(film.key.0, film.key.1, state.now - age)
+        film.acked = max(film.acked, state.now - age)
+      }
+      :wait(minutes) => {
+        for _ in 0..minutes {
+          state.advance(1)
+          for edit film in films {
+            if film.has_ended { continue }
+            film.frames.push(state.trips.get(film.key.0)?.container else panic("it's on a trip"))
+          }
+        }
+      }
+    }
+  }
+
+  var listed = Set<TripKey>()
+  for film in films {
+    record = state.record(film.key.0, film.key.1)
+    expect record.checked == film.frames.size and record.acked == film.acked
+    for alarm in Alarm.all {
+      summary = film.summary(alarm)
+      expect record.summary(alarm) == summary
+      if summary is some(held) and (held.is_active or held.last > film.acked) {
+        listed.add(film.key)
+      }
+    }
+  }
+
+  expect state.listed.all().keys() == listed.keys().sorted()
 }
 
 // ## The store's rules
