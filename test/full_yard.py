@@ -71,6 +71,42 @@ def check_logs():
         assert {entry["unplugged" if index % 2 else "open"] for entry in entries} == {"15"}
 
 
+def read_listed():
+    heading, *page = ask_fields("ALARMS")
+    lines = []
+    while page:
+        lines += page
+        page = ask_fields(f"ALARMS after={page[-1]['container']} trip={page[-1]['trip']}")[1:]
+    assert len(lines) == int(heading["listed"])
+    return lines
+
+
+def check_alarms():
+    """Every open door has had its alarm, and no check was lost or repeated in the crash."""
+    troubled = []
+    for index, container in enumerate(CONTAINERS):
+        heading, *alarms = ask_fields(f"RECORD {container} trip=1")
+        assert int(heading["checked"]) == DAY, container
+        doors = [(line["first"], line["minutes"]) for line in alarms if line["alarm"] == "door_open"]
+        assert doors == ([] if index % 2 else [("31", str(DAY - 30))]), container
+        if alarms:
+            troubled.append(container)
+    assert [line["container"] for line in read_listed()] == troubled
+
+
+def acknowledge_ended_trips():
+    now = ask_fields("TIME")[0]["now"]
+    lines = [line for line in read_listed() if line["container"] != "extra"]
+
+    # A cold load that's unplugged outlasts the day, so not every trip has had an alarm.
+    troubled = [container for container in CONTAINERS if ask_fields(f"RECORD {container} trip=1")[1:]]
+    assert [line["container"] for line in lines] == troubled
+    assert {line["active"] for line in lines} == {"none"}
+    for container in CONTAINERS:
+        ask_fields(f"ACK {container} trip=1 upto={now}")
+    assert [line for line in read_listed() if line["container"] != "extra"] == []
+
+
 def end_trips():
     for container in CONTAINERS:
         ask_fields(f"END {container} seq=3")
@@ -90,6 +126,7 @@ try:
     server = start_server(speed=0)
     assert ask(f"ADVANCE {DAY}") == f"OK now={DAY}"
     check_logs()
+    check_alarms()
     server.terminate()
     assert server.wait(30) == 0
 
@@ -102,5 +139,6 @@ try:
 
     server = start_server(speed=0)
     end_trips()
+    acknowledge_ended_trips()
 finally:
     server.kill()

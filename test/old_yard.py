@@ -1,17 +1,26 @@
 #!/usr/bin/env python3
-"""Runs the built server on a yard that was saved before trips kept their limits.
+"""Runs the built server on yards that earlier versions saved.
 
-The program at commit ea1bf3f saved that yard, and was killed after these requests:
+The program at commit ea1bf3f, whose trips didn't keep their limits, was killed after these requests:
 
     LOAD C seq=1 kg=20000 fruit=0 freezing_limit=-2.25 warm_limit=4
     ADVANCE 20
     END C seq=2
     LOAD C seq=3 kg=100 fruit=0
 
-The archive leaves out the two files that only reserve room on the disk.
+The program at commit 4c05277, which had no alarms, was killed after these:
+
+    LOAD A seq=1 kg=20000 fruit=4 ambient=28
+    UNPLUG A seq=2
+    LOAD H seq=1 kg=20000 fruit=10
+    ADVANCE 660
+    END H seq=2
+
+Each archive leaves out the two files that only reserve room on the disk.
 """
 import os
 import pathlib
+import shutil
 import socket
 import subprocess
 import zipfile
@@ -21,6 +30,10 @@ container=C trip=1 entries=2 freezing_limit=unknown warm_limit=unknown
 entry=1 end=15 minutes=15 fruit=0.00 o2=20.86 co2=0.08 min_supply=-0.86 unplugged=0 vented=0 scrubbed=0 open=0
 entry=2 end=20 minutes=5 fruit=0.00 o2=20.84 co2=0.10 min_supply=-0.85 unplugged=0 vented=0 scrubbed=0 open=0"""
 RUNNING_TRIP = "container=C trip=2 entries=0 freezing_limit=-1.50 warm_limit=5.00"
+UNPLUGGED_RECORD = """\
+container=A trip=1 now=1000 checked=340 acked=0
+alarm=too_warm active=yes first=732 last=1000 minutes=269 worst=5.37
+alarm=needs_power active=yes first=661 last=1000 minutes=340"""
 
 client = socket.socket(type=socket.SOCK_DGRAM)
 client.connect(("127.0.0.1", int(os.environ["PORT"])))
@@ -45,10 +58,13 @@ def check_logs():
     expect_reply("LOG C trip=2 after=0", RUNNING_TRIP)
 
 
-os.umask(0o077)
-with zipfile.ZipFile(pathlib.Path(__file__).parent / "data" / "yard_without_limits.zip") as archive:
-    archive.extractall("data")
+def unpack(name):
+    with zipfile.ZipFile(pathlib.Path(__file__).parent / "data" / name) as archive:
+        archive.extractall("data")
 
+
+os.umask(0o077)
+unpack("yard_without_limits.zip")
 server = start_server()
 try:
     check_logs()
@@ -59,5 +75,22 @@ try:
 
     server = start_server()
     check_logs()
+    server.kill()
+    server.wait()
+
+    shutil.rmtree("data")
+    unpack("yard_without_alarms.zip")
+    server = start_server()
+    expect_reply("ALARMS", "now=660 listed=0")
+    expect_reply("ADVANCE 1000", "now=1000")
+    expect_reply("RECORD H trip=1", "container=H trip=1 now=1000 checked=0 acked=0")
+    expect_reply("RECORD A trip=1", UNPLUGGED_RECORD)
+    expect_reply("ACK H trip=1 upto=700", "container=H trip=1 now=1000 checked=0 acked=700")
+    server.kill()
+    server.wait()
+
+    server = start_server()
+    expect_reply("RECORD H trip=1", "container=H trip=1 now=1000 checked=0 acked=700")
+    expect_reply("ALARMS", "now=1000 listed=1\ncontainer=A trip=1 active=too_warm,needs_power past=none")
 finally:
     server.kill()
