@@ -1,5 +1,5 @@
 // A trip's record of its alarms.
-must only panic explicitly
+must not panic
 
 import ./units { Reading }
 
@@ -62,6 +62,8 @@ inline fn Record.with_summaries(self, summary: fn(Alarm) -> Summary?) -> Record 
 pub type Finding = clear | holds(reading: Reading?)
 
 pub fn Record.after_check(self, now: Size, find: fn(Alarm) -> Finding) -> Record {
+  require @counts_are_under(now)
+
   var record = @with_summaries(alarm => match find(alarm) {
     :clear => @inactive_summary(alarm)
     :holds(reading) => @active_summary(alarm, now, reading)
@@ -69,6 +71,11 @@ pub fn Record.after_check(self, now: Size, find: fn(Alarm) -> Finding) -> Record
 
   record.checked += 1
   record
+}
+
+// There's one check a minute, so no count can overflow before the yard's time does.
+pub fn Record.counts_are_under(self, now: Size) -> Bool {
+  @checked < now and Alarm.all.all(alarm => (@summary(alarm)?.minutes else 0) < now)
 }
 
 // No alarm is active once its trip has ended.
@@ -79,6 +86,8 @@ fn Record.inactive_summary(self, alarm: Alarm) -> Summary? {
 }
 
 fn Record.active_summary(self, alarm: Alarm, now: Size, reading: Reading?) -> Summary {
+  require (@summary(alarm)?.minutes else 0) < now
+
   earlier = @summary(alarm)
   Summary {
     is_active: true,
@@ -105,4 +114,13 @@ pub fn Record.is_past(self, alarm: Alarm) -> Bool {
 
 pub fn Record.needs_attention(self) -> Bool {
   Alarm.all.any(alarm => @is_active(alarm) or @is_past(alarm))
+}
+
+// ## What the claims mean
+
+pub spec fn is_inactive_copy(after: Summary?, before: Summary?) -> Bool {
+  match before {
+    some(summary) => after == Summary { ..summary, is_active: false }
+    none => after is none
+  }
 }

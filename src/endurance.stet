@@ -39,10 +39,25 @@ pub fn estimate(container: Container) -> Estimate {
     none => result.minutes == 10_080
   }
 
+  // It's under two hours just when a check would find that the load needs power.
+  claim (result.minutes < 120) == is_harmed_within_two_hours(container)
+
   look_ahead(container, horizon_minutes)
 }
 
 fn look_ahead(container: Container, horizon: Size) -> Estimate {
+  claim if is_unharmed(container.climate) {
+    lasts(container, result.minutes, result.hazard is not none)
+  } else {
+    result.minutes == 0 and result.hazard is not none
+  }
+
+  spec harmed_at = if is_unharmed(container.climate) { result.minutes + 1 } else { 0 }
+  claim match result.hazard {
+    some(hazard) => suffers(unplugged_for(container, harmed_at).climate, hazard)
+    none => result.minutes == horizon
+  }
+
   if hazard_in(container.climate) is some(hazard) { return Estimate { minutes: 0, hazard } }
 
   var future = container.unplugged()
@@ -75,6 +90,20 @@ const forecast_minutes = 6 * 60
 
 // `earlier` is the forecast from a minute ago, if only time has changed the container since then.
 pub fn forecast(container: Container, earlier: Estimate?) -> Estimate {
+  require not container.is_plugged_in
+
+  claim if carries_over(earlier, container) {
+    (result.minutes < 120) == is_harmed_within_two_hours(container)
+  }
+
+  claim if carries_over(earlier, container) { carries_over(result, container.after_minute()) }
+
+  prove every minutes: Size {
+    unplugged_for(container.after_minute(), minutes) == unplugged_for(container, minutes + 1)
+  } by {
+    steps_add_up(container, minutes)
+  }
+
   match earlier {
     some(known)
       if known.minutes > warning_minutes
@@ -87,6 +116,26 @@ pub fn forecast(container: Container, earlier: Estimate?) -> Estimate {
 }
 
 // ## What the claims mean
+
+// Whether the load is harmed now, or would be after up to 120 more minutes with no power.
+pub spec fn is_harmed_within_two_hours(container: Container) -> Bool {
+  not every minute in 0..=120 { is_unharmed(unplugged_for(container, minute).climate) }
+}
+
+// Whether a forecast from a minute ago is still true of the container.
+pub spec fn carries_over(earlier: Estimate?, container: Container) -> Bool {
+  if earlier is some(known) and known.minutes > 0 {
+    lasts(container, known.minutes - 1, known.hazard is not none)
+  }
+}
+
+spec fn lasts(container: Container, minutes: Int, is_then_harmed: Bool) -> Bool {
+  is_safe = every minute in 0..=minutes { is_unharmed(unplugged_for(container, minute).climate) }
+  is_safe
+    and if is_then_harmed {
+      not is_unharmed(unplugged_for(container, minutes + 1).climate)
+    }
+}
 
 spec fn is_unharmed(climate: Climate) -> Bool {
   climate.load.freezing_limit <= climate.fruit <= climate.load.warm_limit
@@ -105,4 +154,12 @@ spec fn suffers(climate: Climate, hazard: Hazard) -> Bool {
 
 spec fn unplugged_for(container: Container, minutes: Int) -> Container {
   container.unplugged().after_minutes(minutes)
+}
+
+proof fn steps_add_up(container: Container, minutes: Int) {
+  require not container.is_plugged_in, minutes >= 0
+
+  claim unplugged_for(container.after_minute(), minutes) == unplugged_for(container, minutes + 1)
+
+  if minutes > 0 { steps_add_up(container, minutes - 1) }
 }

@@ -1,9 +1,9 @@
 // Checks a running trip for alarms, at the end of each minute.
-must only panic explicitly
+must not panic
 
 import bytes { Bytes }
 import json { Json }
-import ./alarms { Alarm, Finding, Record }
+import ./alarms { Alarm, Finding, Record, Summary }
 import ./containers { Container, Door }
 import ./endurance { Estimate }
 import ./physics { Climate }
@@ -30,6 +30,11 @@ pub Watch is Json, Bytes
 pub fn Watch.new() -> Watch { Watch {} }
 
 pub fn Watch.check(edit self, container: Container, now: Size) {
+  require @door_checks < now, @record.counts_are_under(now)
+
+  claim if (old self).foresees(container) { @has_checked(old self, container, now) }
+  claim if (old self).foresees(container) { @foresees(container.after_minute()) }
+
   @door_checks = if container.door == @door { @door_checks + 1 } else { 1 }
   @door = container.door
   @forecast = if container.is_plugged_in { none } else { endurance.forecast(container, @forecast) }
@@ -55,5 +60,67 @@ fn Watch.find(self, alarm: Alarm, climate: Climate) -> Finding {
     :door_open if @door is :open and @door_checks > max_open_checks => :holds(none)
     :door_waiting if @door is :airing and @door_checks > max_airing_checks => :holds(none)
     else => :clear
+  }
+}
+
+// ## What the claims mean
+
+// Whether the forecast, if there is one, can be trusted by a check that sees this container.
+pub spec fn Watch.foresees(self, container: Container) -> Bool {
+  endurance.carries_over(@forecast, container)
+}
+
+// Whether one check, of this container, is all that has happened since `earlier`.
+pub spec fn Watch.has_checked(self, earlier: Watch, container: Container, now: Int) -> Bool {
+  @door == container.door
+    and @door_checks == earlier.checks_that_saw(container.door) + 1
+    and @record.checked == earlier.record.checked + 1
+    and @record.acked == earlier.record.acked
+    and every alarm: Alarm {
+      (before, after) = (earlier.record.summary(alarm), @record.summary(alarm))
+      if earlier.would_raise(alarm, container) {
+        after is some(summary)
+          and counts_check(summary, before, now)
+          and summary.worst?.units == worst_units(alarm, before?.worst, container.climate)
+      } else {
+        alarms.is_inactive_copy(after, before)
+      }
+    }
+}
+
+// How many of the latest checks in a row saw the door like this.
+spec fn Watch.checks_that_saw(self, door: Door) -> Int {
+  if @door == door { @door_checks } else { 0 }
+}
+
+spec fn Watch.would_raise(self, alarm: Alarm, container: Container) -> Bool {
+  climate = container.climate
+  match alarm {
+    :too_warm => climate.fruit > climate.load.warm_limit + 0.01
+    :too_cold => climate.fruit < climate.load.freezing_limit - 0.01
+    :low_o2 => climate.air.oxygen < 2
+    :high_co2 => climate.air.carbon_dioxide > 18
+    :needs_power => not container.is_plugged_in and endurance.is_harmed_within_two_hours(container)
+    :door_open => container.door is :open and @checks_that_saw(:open) >= 30
+    :door_waiting => container.door is :airing and @checks_that_saw(:airing) >= 180
+  }
+}
+
+spec fn counts_check(summary: Summary, before: Summary?, now: Int) -> Bool {
+  summary.is_active
+    and summary.first == (before?.first else now)
+    and summary.last == now
+    and summary.minutes == (before?.minutes else 0) + 1
+}
+
+spec fn worst_units(alarm: Alarm, before: Reading?, climate: Climate) -> Int? {
+  (fruit, oxygen) = (climate.fruit.units, climate.air.oxygen.units)
+  carbon_dioxide = climate.air.carbon_dioxide.units
+  match alarm {
+    :too_warm => max(fruit, before?.units else fruit)
+    :too_cold => min(fruit, before?.units else fruit)
+    :low_o2 => min(oxygen, before?.units else oxygen)
+    :high_co2 => max(carbon_dioxide, before?.units else carbon_dioxide)
+    :needs_power | :door_open | :door_waiting => none
   }
 }
