@@ -79,7 +79,11 @@ pub fn Record.counts_are_under(self, now: Size) -> Bool {
 }
 
 // No alarm is active once its trip has ended.
-pub fn Record.ended(self) -> Record { @with_summaries(alarm => @inactive_summary(alarm)) }
+pub fn Record.ended(self) -> Record {
+  claim result.is_quiet() and result.keeps_all_of(self)
+
+  @with_summaries(alarm => @inactive_summary(alarm))
+}
 
 fn Record.inactive_summary(self, alarm: Alarm) -> Summary? {
   Summary { ..try @summary(alarm), is_active: false }
@@ -113,6 +117,8 @@ pub fn Record.is_past(self, alarm: Alarm) -> Bool {
 }
 
 pub fn Record.needs_attention(self) -> Bool {
+  claim result == @is_outstanding()
+
   Alarm.all.any(alarm => @is_active(alarm) or @is_past(alarm))
 }
 
@@ -122,5 +128,34 @@ pub spec fn is_inactive_copy(after: Summary?, before: Summary?) -> Bool {
   match before {
     some(summary) => after == Summary { ..summary, is_active: false }
     none => after is none
+  }
+}
+
+// Some alarm is active, or no ACK has covered its last minute.
+pub spec fn Record.is_outstanding(self) -> Bool {
+  opaque
+  any alarm: Alarm {
+    @summary(alarm) is some(summary) and (summary.is_active or summary.last > @acked)
+  }
+}
+
+// So no ACK covers a check that's still to come.
+pub spec fn Record.is_no_later_than(self, now: Int) -> Bool {
+  @acked <= now and every alarm: Alarm { (@summary(alarm)?.last else 0) <= now }
+}
+
+pub spec fn Record.is_quiet(self) -> Bool {
+  opaque
+  every alarm: Alarm { @summary(alarm)?.is_active != true }
+}
+
+pub spec fn Record.keeps_all_of(self, earlier: Record) -> Bool {
+  @checked >= earlier.checked and @acked >= earlier.acked and every alarm: Alarm {
+    if earlier.summary(alarm) is some(before) {
+      @summary(alarm) is some(after)
+        and after.first == before.first
+        and after.last >= before.last
+        and after.minutes >= before.minutes
+    }
   }
 }

@@ -124,6 +124,7 @@ pub spec fn is_harmed_within_two_hours(container: Container) -> Bool {
 
 // Whether a forecast from a minute ago is still true of the container.
 pub spec fn carries_over(earlier: Estimate?, container: Container) -> Bool {
+  opaque
   if earlier is some(known) and known.minutes > 0 {
     lasts(container, known.minutes - 1, known.hazard is not none)
   }

@@ -76,6 +76,9 @@ fn entry_count(state: Yard, id: ContainerId, trip: Size) -> Int {
 pub data TripRecord { id: ContainerId, trip: Int, now: Size, record: Record }
 
 pub fn trip_record(state: Yard, id: ContainerId, trip: Int) -> TripRecord {
+  // The record that a client is told is the one that the yard is proved to keep.
+  claim if succeeds { result.record == state.record_of((id, trip)) }
+
   TripRecord { id, trip, now: state.now, record: state.record(id, trip) }
 }
 

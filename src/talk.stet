@@ -63,6 +63,12 @@ fn respond(request: Request) -> Text {
     yard.Yard.carry_out(id: id, order: order) returned _ and saved_state.Database.change returned _
   }
 
+  // So is an ACK.
+  claim if succeeds and request is :acknowledge(id, trip, upto) {
+    yard.Yard.acknowledge(id: id, number: trip, upto: upto) returned _
+      and saved_state.Database.change returned _
+  }
+
   match request {
     :time => "now={database.state().now}"
     :advance(minute) => {

@@ -34,6 +34,9 @@ pub fn Watch.check(edit self, container: Container, now: Size) {
 
   claim if (old self).foresees(container) { @has_checked(old self, container, now) }
   claim if (old self).foresees(container) { @foresees(container.after_minute()) }
+  claim if (old @record).is_no_later_than(now) {
+    @record.is_no_later_than(now) and @record.keeps_all_of(old @record)
+  }
 
   @door_checks = if container.door == @door { @door_checks + 1 } else { 1 }
   @door = container.door

@@ -1,10 +1,10 @@
 // The yard's saved state, and the rules that every change to it has to follow.
-part limits_rule, log_rule, order_rule, supply_rule
+part alarm_rule, limits_rule, log_rule, order_rule, supply_rule
 
 import server/saved_state
 import server/store
 import ./air { Air }
-import ./alarms { Record }
+import ./alarms { Alarm, Record }
 import ./cherries { Limits, Load }
 import ./containers { Container, Door, Settings }
 import ./controller { Targets }
@@ -12,6 +12,7 @@ import ./rejection { Rejection }
 import ./requests { Command, ContainerId, Order, TripKey }
 import ./trips { Entry, interval_minutes, Tally, Trip }
 import ./units { Ambient }
+import ./endurance
 
 // Every simulated minute rewrites all of the loaded containers in one change.
 const max_loaded = 2_000
@@ -79,6 +80,9 @@ pub Yard is saved_state.Stored {
 
     // Only time and numbered commands change a container, and no number can be used again.
     proved require after.follows_orders_since(before)
+
+    // **No alarm is lost.** Its trip is listed just while it's active or hasn't been acknowledged.
+    proved require after.keeps_alarms_since(before)
   }
 }
 
@@ -101,6 +105,9 @@ pub fn Yard.carry_out(edit self, id: ContainerId, order: Order) {
   }
 
   claim @differs_only_in(old self, id)
+
+  claim @keeps_alarms_since(old self)
+  claim if (old self).alarms_are_sound() { @has_records_after_command(old self) }
 
   // UNPLUG leaves the very container that the estimate starts from.
   claim if succeeds and is_next and order.command is :unplug {
@@ -132,6 +139,8 @@ pub fn Yard.carry_out(edit self, id: ContainerId, order: Order) {
 }
 
 fn Yard.edit_container(edit self, id: ContainerId, make_edit: fn(edit Container) fails Rejection) {
+  claim @keeps_alarms_since(old self)
+
   var trip = @trips.get(id) else fail Rejection.empty
   make_edit(edit trip.container)
   trip.watch.drop_forecast()
@@ -157,6 +166,8 @@ fn Yard.end_trip(edit self, id: ContainerId) {
       and trip.is_read_by(entry)
   }
 
+  claim @keeps_alarms_since(old self)
+
   trip = @trips.get(id) else fail Rejection.empty
   if trip.closing_entry(@now) is some(entry) {
     @log.insert((id, trip.number, @whole_intervals(trip) + 1), entry)
@@ -172,6 +183,9 @@ fn Yard.end_trip(edit self, id: ContainerId) {
 // ## Alarms
 
 pub fn Yard.record(self, id: ContainerId, number: Int) -> Record {
+  claim succeeds == (1 <= number <= @trip_count(id))
+  claim if succeeds { result == @record_of((id, number)) }
+
   if not @has_trip(id, number) { fail Rejection.missing }
   if @trips.get(id) is some(trip) and trip.number == number { return trip.watch.record }
   @ended_records.get((id, number)) else Record {}
@@ -179,6 +193,22 @@ pub fn Yard.record(self, id: ContainerId, number: Int) -> Record {
 
 // Notes that someone has seen a trip's alarms up to that minute.
 pub fn Yard.acknowledge(edit self, id: ContainerId, number: Int, upto: Size) {
+  // **An ACK** is accepted for any trip and any minute that there has been.
+  claim succeeds == (1 <= number <= (old self).trip_count(id) and upto <= old @now)
+  claim if fails { identical(self, old self) }
+
+  // It raises `acked` in that trip's record, and changes nothing else in any.
+  claim if succeeds {
+    every key: TripKey {
+      before = (old self).record_of(key)
+      acked = if key == (id, number) { max(before.acked, upto) } else { before.acked }
+      @record_of(key) == Record { ..before, acked }
+    }
+  }
+
+  claim @keeps_alarms_since(old self)
+  claim @now == old @now and identical(@log, old @log) and @has_only_aged_since(old self)
+
   record = @record(id, number)
   if upto > @now { fail Rejection.range }
 
@@ -193,6 +223,15 @@ pub fn Yard.acknowledge(edit self, id: ContainerId, number: Int, upto: Size) {
 
 // Keeps the list in step with a change to a trip's record.
 fn Yard.relist(edit self, key: TripKey, earlier: Record, record: Record) {
+  claim identical(self, Yard { ..old self, listed: @listed })
+  claim every other: TripKey {
+    if other != key { @listed.row(other) == (old @listed).row(other) }
+  }
+
+  claim if ((old @listed).row(key) is not none) == earlier.is_outstanding() {
+    (@listed.row(key) is not none) == record.is_outstanding()
+  }
+
   match (earlier.needs_attention(), record.needs_attention()) {
     (false, true) => @listed.put(key, Listing {})
     (true, false) => @listed.remove(key)
@@ -227,11 +266,15 @@ pub fn Yard.advance(edit self, minutes: Size) {
   claim @now == old @now + minutes
   claim @has_only_aged_since(old self)
   claim @stays_within_limits_since(old self)
+  claim @keeps_alarms_since(old self)
+  claim if (old self).alarms_are_sound() { @has_records_after_minutes(old self, minutes) }
 
   for done in 0..minutes {
     invariant @now == old @now + done
     invariant @has_only_aged_since(old self)
     invariant @stays_within_limits_since(old self)
+    invariant @keeps_alarms_since(old self)
+    invariant if (old self).alarms_are_sound() { @has_records_after_minutes(old self, done) }
 
     // The logs are exact after every minute, and not just after the last.
     invariant if (old self).logs_are_exact() { @logs_are_exact() }
@@ -247,6 +290,26 @@ fn Yard.pass_minute(edit self) {
   claim if (old self).logs_are_exact() { @logs_are_exact() }
   claim every id: ContainerId {
     if (old @trips).row(id) is some(trip) { @records_minute_of(id, trip) }
+  }
+
+  claim @keeps_alarms_since(old self)
+
+  // Every running trip is checked, once.
+  claim if (old self).alarms_are_sound() {
+    every id: ContainerId {
+      if (old @trips).row(id) is some(trip) { @has_checked(id, trip) }
+    }
+  }
+
+  // **A load that's left unplugged** is listed as needing power for two hours before it's harmed.
+  claim if (old self).alarms_are_sound() {
+    every id: ContainerId {
+      if @trips.row(id) is some(trip)
+          and not trip.container.is_plugged_in
+          and endurance.is_harmed_within_two_hours(trip.container) {
+        trip.watch.record.is_active(:needs_power) and @listed.row((id, trip.number)) is not none
+      }
+    }
   }
 
   @now += 1
@@ -277,6 +340,15 @@ fn Yard.pass_minute(edit self) {
       }
     }
 
+    invariant @keeps_alarms_since(old self)
+    invariant if (old self).alarms_are_sound() {
+      every each: ContainerId {
+        if (old @trips).row(each) is some(trip) and not ids[done..].has(each) {
+          @has_checked(each, trip)
+        }
+      }
+    }
+
     @run_trip(id)
   }
 }
@@ -290,6 +362,11 @@ fn Yard.run_trip(edit self, id: ContainerId) {
     every time: Int {
       if other != id and (old self).log_is_exact(other, time) { @log_is_exact(other, time) }
     }
+  }
+
+  claim @keeps_alarms_since(old self)
+  claim if (old self).alarms_are_sound() and (old @trips).row(id) is some(trip) {
+    @has_checked(id, trip)
   }
 
   var trip = @trips.get(id) else panic("the container is on a trip")
