@@ -47,6 +47,9 @@ A request is one datagram of text, of up to 1,400 bytes, which begins with `#` a
 | `OPEN id seq=N` | Asks to open the door. **OK doesn't mean that it's open:** poll until `door=airing` becomes `door=open`. |
 | `CLOSE id seq=N` | Locks the door, or withdraws the request to open it. |
 | `END id seq=N` | Ends the trip. Its log is kept, and the status says `ended=yes`. |
+| `ALARMS`, `ALARMS after=id trip=N` | Lists up to 8 trips that need attention, from the start or after that one. |
+| `RECORD id trip=N` | Gives a trip's alarms, whether it's running or has ended. |
+| `ACK id trip=N upto=M` | Says that someone has seen that trip's alarms up to minute M, which can't be later than now. It's answered with the record once it's on disk, takes no `seq`, and is safe to repeat. |
 
 `seq` numbers each container's commands from 1, across all of its trips, and the status shows the last one used. A command is answered with the status once it's on disk. If no reply comes, send the same request again, which is always safe. A refused command doesn't use up its number, so a delayed copy of one that was sent too early can still be carried out. To avoid that, wait for a command's OK before you send the next number.
 
@@ -73,13 +76,41 @@ All but `kg` may have two decimal places.
 
 Both are `unknown` for a trip that was ended by an earlier version, which didn't keep them.
 
+**Alarms.** At the end of every minute, each running trip is checked for these, by its unrounded readings.
+
+| Alarm | It holds when |
+|-|-|
+| `too_warm` | The fruit is over 0.01 °C above its warm limit. |
+| `too_cold` | It's over 0.01 °C below its freezing limit. |
+| `low_o2` | Oxygen is under 2%. |
+| `high_co2` | Carbon dioxide is over 18%. |
+| `needs_power` | It's unplugged, and its `safe_unplugged` is under 120. |
+| `door_open` | The door is open, and was at the 30 checks before. |
+| `door_waiting` | The door is airing, and was at the 180 checks before. |
+
+An alarm is *active* if it held at the latest check and its trip is still running. So `PLUG` and `CLOSE` tell at the next check, and `END` at once. A record has a line for each alarm that has ever held on that trip:
+
+    OK #7 container=A trip=1 now=1440 checked=1440 acked=0
+    alarm=too_warm active=no first=732 last=1055 minutes=324 worst=5.37
+    alarm=needs_power active=no first=605 last=1000 minutes=396
+
+`checked` counts the trip's checks, and `acked` is the highest `upto` so far. `first` and `last` are the times of the first and last checks at which the alarm held, and `minutes` counts all at which it did. The first four alarms also have their `worst` reading. An earlier version made no checks, so a trip that it ended has `checked=0`, and one that it began is checked from the upgrade on.
+
+An alarm is *past* if it isn't active and its `last` is later than `acked`. `ALARMS` lists every trip that has an active or a past alarm, by id in ASCII order and then by trip number. `listed` counts them in the whole yard:
+
+    OK #8 now=1001 listed=1
+    container=A trip=1 active=too_warm past=needs_power
+
+For an `ACK`'s `upto`, use the `now` of the reply that was read, so that it covers only what has been seen.
+
 **Errors.** src/rejection.stet explains each reason, and none of those changes anything. There's also `down`, when the disk has failed and the request may or may not have been carried out, so send it again.
 
 ## How it's built
 
 - **air**, **cherries** and **physics** say what a minute does to a load, and **controller** chooses what the unit does about it.
 - **containers** adds the door and the plug, **trips** makes log entries, and **endurance** makes the estimate.
-- **yard** has the saved tables and the commands, and **yard_clock** moves the time. **limits_rule**, **log_rule**, **order_rule** and **supply_rule** define what every change to the yard is proved to keep.
+- **watches** checks a trip each minute, and **alarms** keeps the record of what it found.
+- **yard** has the saved tables and the commands, and **yard_clock** moves the time. **alarm_rule**, **limits_rule**, **log_rule**, **order_rule** and **supply_rule** define what every change to the yard is proved to keep.
 - **talk** handles each datagram, which **protocol** parses, **reports** reads the answer to, and **replies** words.
 
 ## What's proved
@@ -108,19 +139,28 @@ Both are `unknown` for a trip that was ended by an earlier version, which didn't
 - A safe load that's unplugged and left alone stays safe for every minute of its estimate. Unless that's a full week, it meets the named hazard a minute later. A load that's unsafe already gets 0, and a hazard that it has.
 - The yard does what the estimate foresaw: `UNPLUG` leaves the container that the estimate starts from, and each minute of the yard takes every container through exactly one of the estimate's steps.
 
+**Alarms**
+- Each running trip is checked once a minute. An alarm becomes active just when the table above says, and the check then updates its `first`, `last`, `minutes` and `worst`. Otherwise it's inactive, and they stay as they were.
+- An unplugged load has `needs_power`, and is listed, after every minute that leaves it harmed or within two hours of harm. That's just when its estimate is under 120.
+- A trip is on the yard's saved list just while one of its alarms is active, or has a `last` that's later than `acked`. Reading that list out in pages, and sorting a line's alarms into `active` and `past`, are only tested.
+- No change removes an alarm from a record, moves its `first`, or lowers its `last` or `minutes`. `END` makes a trip's alarms inactive, and no other numbered command changes a record.
+- Neither time nor a numbered command changes `acked`, and it's never later than now, so no `ACK` covers a check that's still to come.
+- An `ACK` is accepted just when the trip exists and its minute isn't later than now. It raises that trip's `acked` to that minute, and changes nothing else in any record, nor any container, log entry or `seq`. It's confirmed only after its change has returned from the store.
+
 **Commands**
 - Only time and numbered commands change a container. A command changes nothing unless it has the container's next number. One that succeeds uses that number up for good, and one that's refused changes nothing.
 - A command with the next number is accepted, unless the container is loaded (for `LOAD`) or empty (for the rest), the target is outside the load's limits, or the yard is full. A repeat of the last one succeeds too.
 - A command does just what it names. It leaves the other containers and the time alone, and during a trip it never changes the fruit, the air or the load's limits.
 - A command is confirmed only after a change that carried it out has returned from the store.
 
-The simulation of a container can't panic or overflow.
+The simulation of a container can't panic or overflow. That an alarm's counts are under the yard's time, and so can't overflow either, is checked at each minute.
 
 ### Where the proofs stop
 - They're about this simulation, and say nothing of a real container.
 - They begin with a request that has been parsed, and end with the values that a reply is worded from.
 - An entry's counts and `min_supply` are proved to be right one minute at a time. Their totals over an interval are tested too.
-- Those about the yard assume that the store works as documented. Those about the log's entries also assume that this program wrote all of the saved data, starting from an empty yard.
+- So are a record's counts and `worst`, and the count of checks in a row that saw the door open or airing. Their totals over a trip are tested against a slow model.
+- Those about the yard assume that the store works as documented. Those about the log's entries and about alarms also assume that this program, or an earlier version of it, wrote all of the saved data, starting from an empty yard.
 
 ### Checked at run time
 The store also refuses any change that edits or removes an entry, adds one to a trip that isn't running, or edits or removes an ended trip's limits. A container that's read from disk is checked against its ranges and the rule that its door is open only on fit air.
@@ -130,4 +170,4 @@ The store also refuses any change that edits or removes an entry, adds one to a 
 - Parsing requests, which error a refusal gives, and paging, rounding and wording replies.
 - That data which an earlier version saved still opens.
 - The clock's speed, and that `ADVANCE` stops at the right minute.
-- That confirmed commands and log entries survive crashes, power failures and a full or slow disk, and that clients can act at the same time.
+- That confirmed commands, log entries, alarms and `ACK`s survive crashes, power failures and a full or slow disk, and that clients can act at the same time.
