@@ -104,15 +104,12 @@ pub fn forecast(container: Container, earlier: Estimate?) -> Estimate {
     steps_add_up(container, minutes)
   }
 
-  match earlier {
-    some(known)
-      if known.minutes > warning_minutes
-        or (known.minutes > 0 and known.hazard is not none) => Estimate {
-          ..known,
-          minutes: known.minutes - 1,
-        }
-    else => look_ahead(container, forecast_minutes)
+  if earlier is some(known) and known.minutes > 0 {
+    left = Estimate { ..known, minutes: known.minutes - 1 }
+    if left.hazard is not none or left.minutes >= warning_minutes { return left }
   }
+
+  look_ahead(container, forecast_minutes)
 }
 
 // ## What the claims mean

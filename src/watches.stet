@@ -21,7 +21,8 @@ pub type Watch {
   door: Door = :locked,   // What the latest check saw.
   door_checks: Size = 0,  // How many checks in a row have seen that.
 
-  // This is kept only while the container is unplugged, and no command has changed it.
+  // This is kept only while the container is unplugged, and no command has changed it. It's
+  // saved, so a release that changes the physics has to drop it.
   forecast: Estimate? = none,
 }
 

@@ -8,11 +8,11 @@ import ./alarms { Alarm, Record }
 import ./cherries { Limits, Load }
 import ./containers { Container, Door, Settings }
 import ./controller { Targets }
+import ./endurance
 import ./rejection { Rejection }
 import ./requests { Command, ContainerId, Order, TripKey }
 import ./trips { Entry, interval_minutes, Tally, Trip }
 import ./units { Ambient }
-import ./endurance
 
 // Every simulated minute rewrites all of the loaded containers in one change.
 const max_loaded = 2_000

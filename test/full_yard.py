@@ -87,7 +87,7 @@ def check_alarms():
     for index, container in enumerate(CONTAINERS):
         heading, *alarms = ask_fields(f"RECORD {container} trip=1")
         assert int(heading["checked"]) == DAY, container
-        doors = [(line["first"], line["minutes"]) for line in alarms if line["alarm"] == "door_open"]
+        doors = [(it["first"], it["minutes"]) for it in alarms if it["alarm"] == "door_open"]
         assert doors == ([] if index % 2 else [("31", str(DAY - 30))]), container
         if alarms:
             troubled.append(container)
@@ -99,7 +99,7 @@ def acknowledge_ended_trips():
     lines = [line for line in read_listed() if line["container"] != "extra"]
 
     # A cold load that's unplugged outlasts the day, so not every trip has had an alarm.
-    troubled = [container for container in CONTAINERS if ask_fields(f"RECORD {container} trip=1")[1:]]
+    troubled = [each for each in CONTAINERS if ask_fields(f"RECORD {each} trip=1")[1:]]
     assert [line["container"] for line in lines] == troubled
     assert {line["active"] for line in lines} == {"none"}
     for container in CONTAINERS:

@@ -1,7 +1,7 @@
 #!/usr/bin/env python3
 """Runs the built server on yards that earlier versions saved.
 
-The program at commit ea1bf3f, whose trips didn't keep their limits, was killed after these requests:
+The program at commit ea1bf3f, whose trips didn't keep their limits, was killed after these:
 
     LOAD C seq=1 kg=20000 fruit=0 freezing_limit=-2.25 warm_limit=4
     ADVANCE 20
@@ -91,6 +91,7 @@ try:
 
     server = start_server()
     expect_reply("RECORD H trip=1", "container=H trip=1 now=1000 checked=0 acked=700")
-    expect_reply("ALARMS", "now=1000 listed=1\ncontainer=A trip=1 active=too_warm,needs_power past=none")
+    line = "container=A trip=1 active=too_warm,needs_power past=none"
+    expect_reply("ALARMS", f"now=1000 listed=1\n{line}")
 finally:
     server.kill()
