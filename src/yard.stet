@@ -375,6 +375,8 @@ fn Yard.run_trip(edit self, id: ContainerId) {
   }
 
   earlier = trip.watch.record
+
+  // allow(slow-guard): its loop is over the seven alarms.
   trip.watch.check(trip.container, @now)
   @relist((id, trip.number), earlier, trip.watch.record)
   @trips.put(id, trip)
