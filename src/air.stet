@@ -4,12 +4,15 @@ must not panic
 import ./units { Percent }
 
 // The rest is nitrogen. Fruit swaps oxygen for as much carbon dioxide, so the two never add up to
-// more than they do outside.
+// more than they do outside, or in a mix.
 pub data Air { oxygen: Gas, carbon_dioxide: Gas } where oxygen + carbon_dioxide <= 21
 
 pub type Gas = Percent where 0 <= it <= 21
 
 pub const outside_air: Air = Air { oxygen: 20.9, carbon_dioxide: 0.04 }
+
+// What a yard can flush a container with.
+pub type Mix = Air where 3 <= it.oxygen <= 20 and it.carbon_dioxide <= 15
 
 // A part of a container's air, in millionths.
 pub type Share = Int where 0 <= it <= whole

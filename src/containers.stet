@@ -3,7 +3,7 @@ must not panic
 
 import bytes { Bytes }
 import json { Json }
-import ./air { Air, outside_air }
+import ./air { Air, Mix, outside_air }
 import ./cherries { Load }
 import ./controller { TargetCarbonDioxide, TargetOxygen, Targets, TargetTemperature }
 import ./physics { Activity, Climate, Treatment }
@@ -169,6 +169,14 @@ pub fn Container.close(edit self) { @door = :locked }
 
 fn door_on_request(inside: Air) -> Door {
   if inside.is_breathable() { :open } else { :airing }
+}
+
+pub fn Container.gas(edit self, mix: Mix) {
+  // Someone may be inside.
+  if @door is :open and not mix.is_breathable() { fail Rejection.door_open }
+
+  @climate.air = mix
+  if @door is :airing { @door = door_on_request(mix) }
 }
 
 pub fn Container.set(edit self, settings: Settings) {

@@ -162,3 +162,45 @@ test "without power only leaks freshen the air, which is enough if the fruit is 
   container.wait(600)
   expect container.door is :open
 }
+
+// ## Gassing
+
+// Each of these is just fit to breathe, or just unfit.
+const fit_mix: Mix = Air { oxygen: 19.5, carbon_dioxide: 0.5 }
+
+const unfit_mixes: List<Mix> = [
+  Air { oxygen: 19.49, carbon_dioxide: 0.5 },
+  Air { oxygen: 19.5, carbon_dioxide: 0.51 },
+]
+
+test "gassing a locked container changes nothing but its air" (shipment: Shipment, mix: Mix) {
+  var before = shipment.loaded()
+  before.is_plugged_in = each(false, true)
+  var container = copy before
+  container.gas(mix)
+  expect container == Container { ..before, climate: Climate { ..before.climate, air: mix } }
+}
+
+test "an open container can be gassed only with a mix that's fit to breathe" {
+  var container = Container(Load { kilograms: 20_000 }, 0)
+  container.ask_to_open()
+  for mix in unfit_mixes {
+    expect container.gas(mix) fails :door_open
+    expect container.door is :open and container.climate.air == outside_air
+  }
+
+  container.gas(fit_mix)
+  expect container.door is :open and container.climate.air == fit_mix
+}
+
+test "a container that's airing can be gassed, and opens if the mix is fit to breathe" {
+  var container = settled()
+  container.ask_to_open()
+  for mix in unfit_mixes {
+    container.gas(mix)
+    expect container.door is :airing and container.climate.air == mix
+  }
+
+  container.gas(fit_mix)
+  expect container.door is :open and container.climate.air == fit_mix
+}
