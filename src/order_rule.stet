@@ -11,6 +11,7 @@ spec fn Yard.allows(self, id: ContainerId, command: Command) -> Bool {
     (:load(load, _, settings), none) => @trips.count_in(:all) < 2_000 and suits(settings, load)
     (:load(_, _, _), some(_)) | (_, none) => false
     (:set(settings), some(trip)) => suits(settings, trip.container.climate.load)
+    (:gas(mix), some(trip)) => trip.container.door is not :open or is_fit_to_breathe(mix)
     (_, some(_)) => true
   }
 }
@@ -19,13 +20,15 @@ spec fn suits(settings: Settings, load: Load) -> Bool {
   if settings.temperature is some(target) { load.freezing_limit <= target <= load.warm_limit }
 }
 
+spec fn is_fit_to_breathe(air: Air) -> Bool { air.oxygen >= 19.5 and air.carbon_dioxide <= 0.5 }
+
 spec fn is_outcome(command: Command, before: Trip?, after: Trip?) -> Bool {
   match (command, before, after) {
     (:load(load, fruit, settings), none, some(trip)) => is_freshly_loaded(
       trip.container, load, fruit, settings,
     ) and trip.tally == Tally {}
     (:end, some(_), none) => true
-    (:set(_) | :unplug | :plug | :open | :close, some(trip), some(later)) =>
+    (:set(_) | :unplug | :plug | :open | :close | :gas(_), some(trip), some(later)) =>
       has_obeyed(command, trip.container, later.container) and later.tally == trip.tally
     else => false
   }
@@ -45,7 +48,7 @@ spec fn is_freshly_loaded(
     and has_settings(container, settings, Targets {}, 20)
 }
 
-// A command changes just what it names. None of them touches the fruit, the air or the load.
+// A command changes just what it names. None touches the fruit or the load, and only GAS the air.
 spec fn has_obeyed(command: Command, before: Container, after: Container) -> Bool {
   has_power = match command {
     :plug => true
@@ -56,13 +59,15 @@ spec fn has_obeyed(command: Command, before: Container, after: Container) -> Boo
   door_is_right = match command {
     :open => after.door is :airing | :open
     :close => after.door is :locked
+    :gas(mix) if before.door is :airing and is_fit_to_breathe(mix) => after.door is :open
     else => after.door == before.door
   }
 
   settings = if command is :set(given) { given } else { Settings {} }
+  inside: Air = if command is :gas(mix) { mix } else { before.climate.air }
 
   after.climate.fruit == before.climate.fruit
-    and after.climate.air == before.climate.air
+    and after.climate.air == inside
     and after.climate.load == before.climate.load
     and after.is_plugged_in == has_power
     and door_is_right

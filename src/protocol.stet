@@ -1,4 +1,5 @@
 // Parses a datagram into a request. README.md describes the protocol.
+import ./air { Air, Gas, Mix }
 import ./cherries { FreezingLimit, Kilograms, Load, WarmLimit }
 import ./containers { Settings }
 import ./controller { TargetCarbonDioxide, TargetOxygen, TargetTemperature }
@@ -36,6 +37,7 @@ pub fn parse(text: Str) -> Request {
     ["OPEN", id, ..] => parse_order(id, words[2..], _ => :open)
     ["CLOSE", id, ..] => parse_order(id, words[2..], _ => :close)
     ["END", id, ..] => parse_order(id, words[2..], _ => :end)
+    ["GAS", id, ..] => parse_order(id, words[2..], fields => :gas(parse_mix(edit fields)))
     [verb, ..] if is_verb(verb) => fail Rejection.syntax
     else => fail Rejection.unknown
   }
@@ -43,7 +45,7 @@ pub fn parse(text: Str) -> Request {
 
 fn is_verb(word: Str) -> Bool {
   word is "TIME" | "ADVANCE" | "STATUS" | "LOG" | "LOAD" | "SET" | "UNPLUG" | "PLUG" | "OPEN"
-    | "CLOSE" | "END" | "RECORD" | "ACK"
+    | "CLOSE" | "END" | "GAS" | "RECORD" | "ACK"
 }
 
 fn parse_log(id: Str, words: [Str]) -> Request {
@@ -114,6 +116,13 @@ fn parse_settings(edit fields: Fields) -> Settings {
       .map(n => in_range(TargetCarbonDioxide.of(n))),
     ambient: fields.decimal<Celsius>("ambient").map(n => in_range(Ambient.of(n))),
   }
+}
+
+fn parse_mix(edit fields: Fields) -> Mix {
+  oxygen = in_range(Gas.of(fields.decimal<Percent>("o2") else fail Rejection.syntax))
+  carbon_dioxide = in_range(Gas.of(fields.decimal<Percent>("co2") else fail Rejection.syntax))
+  if oxygen + carbon_dioxide > 21 { fail Rejection.range }
+  in_range(Mix.of(Air { oxygen, carbon_dioxide }))
 }
 
 fn in_range<T: Plain>(number: T?) -> T { number else fail Rejection.range }

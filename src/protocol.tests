@@ -32,6 +32,7 @@ test "no datagram makes the parser panic" (datagram: List<u8>, text: Text) {
   _ = split_tag(datagram)
   _ = parse(text) catch _ {}
   _ = parse("LOAD C1 seq=1 kg=1 warm_limit={text}") catch _ {}
+  _ = parse("GAS C1 seq=1 o2=5 co2={text}") catch _ {}
 }
 
 expect parse("RECORD C1 trip=2") == :record("C1", 2)
@@ -59,6 +60,35 @@ test "a request about alarms is refused if a field is missing, repeated, unexpec
     "ALARMS after= trip=1",
     "ALARMS after=C_1 trip=1",
     "ALARMS after=C1 trip=1 upto=1",
+  )
+  expect parse(request) fails :syntax
+}
+
+test "a mix may be at any edge of its ranges" {
+  (o2, co2) = each((3, 0), (3, 15), (6, 15), (20, 0), (20, 1))
+  mix = Air { oxygen: Percent(o2), carbon_dioxide: Percent(co2) }
+  expect parse("GAS C1 co2={co2} seq=2 o2={o2}")
+    == :order("C1", Order { sequence: 2, command: :gas(mix) })
+}
+
+expect parse("GAS C1 seq=2 o2=9.01 co2=11.99")
+  == :order("C1", Order { sequence: 2, command: :gas(Air { oxygen: 9.01, carbon_dioxide: 11.99 }) })
+
+test "a mix that's out of range is refused" {
+  fields = each("o2=-3 co2=0", "o2=20 co2=1.01", "o2=22 co2=-1", "o2=9999999999999999 co2=0")
+  expect parse("GAS C1 seq=2 {fields}") fails :range
+}
+
+test "a GAS is refused if a field is missing, repeated, unexpected or malformed" {
+  request = each(
+    "GAS",
+    "GAS C1 seq=2",
+    "GAS C1 seq=2 co2=12",
+    "GAS C1 o2=5 co2=12",
+    "GAS C1 seq=2 o2=5 o2=5 co2=12",
+    "GAS C1 seq=2 o2=5 co2=12 target_o2=5",
+    "GAS C1 seq=2 o2=5.001 co2=12",
+    "GAS C1 seq=2 o2=5 co2=",
   )
   expect parse(request) fails :syntax
 }

@@ -1,4 +1,5 @@
 // What the yard software can ask for.
+import ./air { Mix }
 import ./cherries { Load }
 import ./containers { Settings }
 import ./units { Ambient }
@@ -29,6 +30,7 @@ pub type Command =
   | open
   | close
   | end
+  | gas(mix: Mix)
 
 // The network can repeat and reorder datagrams, so each container's commands are numbered from 1.
 pub data Order { sequence: Size, command: Command }

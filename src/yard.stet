@@ -133,6 +133,7 @@ pub fn Yard.carry_out(edit self, id: ContainerId, order: Order) {
     :open => @edit_container(id, container => container.ask_to_open())
     :close => @edit_container(id, container => container.close())
     :end => @end_trip(id)
+    :gas(mix) => @edit_container(id, container => container.gas(mix))
   }
 
   @histories.put(id, History { last_order: order, trip_count })
