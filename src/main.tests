@@ -913,3 +913,57 @@ test "a GAS is refused if its mix is bad, or its container is empty" {
     expect ask("GAS N seq=1 o2=5 co2=12") == "ERR empty"
   })
 }
+
+test "nobody is gassed behind an open door, and the refused command's number is still free" {
+  with_server(() => {
+    tell_all(["LOAD C1 seq=1 kg=20000 fruit=0", "OPEN C1 seq=2"])
+    before = ask("STATUS C1")
+    expect ask("GAS C1 seq=3 o2=5 co2=12") == "ERR door_open"
+    expect ask("STATUS C1") == before
+    expect fields(ask("GAS C1 seq=3 o2=20 co2=0"), "door o2 co2") == "open 20.00 0.00"
+    tell("CLOSE C1 seq=4")
+    expect fields(ask("GAS C1 seq=5 o2=5 co2=12"), "door o2 co2") == "locked 5.00 12.00"
+
+    // A repeat is confirmed, and does nothing, whatever the air has become.
+    expect fields(ask("OPEN C1 seq=6"), "door") == "airing"
+    expect fields(ask("GAS C1 seq=7 o2=18 co2=1"), "door vent") == "airing on"
+    tell("ADVANCE 40")
+    opened = ask("STATUS C1")
+    expect fields(opened, "door") == "open" and ask("GAS C1 seq=7 o2=18 co2=1") == opened
+  })
+}
+
+test "a mix that's fit to breathe opens a door only if that was asked for" {
+  with_server(() => {
+    tell("LOAD C1 seq=1 kg=20000 fruit=0")
+    expect fields(ask("GAS C1 seq=2 o2=20 co2=0"), "door") == "locked"
+    tell_all(["GAS C1 seq=3 o2=5 co2=12", "UNPLUG C1 seq=4", "OPEN C1 seq=5"])
+    expect fields(ask("GAS C1 seq=6 o2=20 co2=0"), "door power") == "open off"
+  })
+}
+
+test "a GAS that races with the door's opening either delays that, or is refused" {
+  with_server(() => {
+    tell_all(["LOAD C1 seq=1 kg=20000 fruit=0", "GAS C1 seq=2 o2=20 co2=0.6", "OPEN C1 seq=3"])
+    requests = ["ADVANCE 20", "GAS C1 seq=4 o2=3 co2=15"]
+    replies = simulate(only: [], () => tasks.map_index(2, i => ask(requests[i], "client-{i}")))
+
+    expected = if replies[1] == "ERR door_open" { "3 open" } else { "4 airing" }
+    expect fields(ask("STATUS C1"), "seq door") == expected
+  })
+}
+
+test "whatever fails while copies of a GAS arrive, the load is gassed just once" {
+  with_server(() => {
+    for id in ["A", "twin"] { tell("LOAD {id} seq=1 kg=20000 fruit=9") }
+    tell("GAS twin seq=2 o2=8 co2=10")
+    gassing = "GAS A seq=2 o2=8 co2=10"
+    replies = simulate(() => tasks.map_index(2, i => ask(gassing, "client-{i}")))
+
+    found = fields(ask("STATUS A", "later"), "seq o2")
+    is_confirmed = replies.any(reply => reply.starts_with("OK"))
+    expect found == "2 8.00" or (found == "1 20.90" and not is_confirmed)
+    for request in [gassing, "ADVANCE 30"] { expect ask(request, "later").starts_with("OK ") }
+    expect ask(gassing, "later") == ask("STATUS twin", "later").replace("twin", "A")
+  })
+}

@@ -61,7 +61,9 @@ test "each log matches a diary of its trip, whatever is delivered again" (steps:
       }
       :redeliver(pick) => {
         (id, order) = accepted[Int(pick) % accepted.size]
+        before = state.trips.get(id)?.container
         _ = state.accepts(id, order)
+        expect state.trips.get(id)?.container == before
       }
       :wait(minutes) => {
         state.advance(minutes)
