@@ -94,6 +94,16 @@ def check_alarms():
     assert [line["container"] for line in read_listed()] == troubled
 
 
+def gas_loads():
+    """Every load is gassed, but those whose doors are open only with air that's fit to breathe."""
+    for index, container in enumerate(CONTAINERS):
+        o2, co2 = ("6.00", "15.00") if index % 2 else ("20.00", "0.00")
+        if index % 2 == 0:
+            assert ask(f"GAS {container} seq=3 o2=6 co2=15") == "ERR door_open"
+        readings = ask_fields(f"GAS {container} seq=3 o2={o2} co2={co2}")[3]
+        assert (readings["o2"], readings["co2"]) == (o2, co2), container
+
+
 def acknowledge_ended_trips():
     now = ask_fields("TIME")[0]["now"]
     lines = [line for line in read_listed() if line["container"] != "extra"]
@@ -109,7 +119,7 @@ def acknowledge_ended_trips():
 
 def end_trips():
     for container in CONTAINERS:
-        ask_fields(f"END {container} seq=3")
+        ask_fields(f"END {container} seq=4")
     for container in CONTAINERS:
         heading = ask_fields(f"LOG {container} trip=1 after=0")[0]
         assert (heading["freezing_limit"], heading["warm_limit"]) == ("-1.50", "5.00"), container
@@ -127,12 +137,13 @@ try:
     assert ask(f"ADVANCE {DAY}") == f"OK now={DAY}"
     check_logs()
     check_alarms()
+    gas_loads()
     server.terminate()
     assert server.wait(30) == 0
 
     server = start_server(speed=3_600)
     wait_for_minute(DAY + 30)
-    ask_fields(f"END {CONTAINERS[0]} seq=3")
+    ask_fields(f"END {CONTAINERS[0]} seq=4")
     ask_fields("LOAD extra seq=1 kg=1 fruit=0")
     server.terminate()
     assert server.wait(30) == 0

@@ -16,6 +16,14 @@ The program at commit 4c05277, which had no alarms, was killed after these:
     ADVANCE 660
     END H seq=2
 
+The program at commit 12cd1a9, which had no GAS, was killed after these:
+
+    LOAD G seq=1 kg=28000 fruit=20 target=20 warm_limit=30 ambient=20
+    UNPLUG G seq=2
+    LOAD E seq=1 kg=100 fruit=0
+    END E seq=2
+    ADVANCE 100
+
 Each archive leaves out the two files that only reserve room on the disk.
 """
 import os
@@ -47,9 +55,13 @@ def start_server():
     return server
 
 
-def expect_reply(request, expected):
+def ask(request):
     client.send(f"#t {request}".encode())
-    reply = client.recv(65_536).decode()
+    return client.recv(65_536).decode()
+
+
+def expect_reply(request, expected):
+    reply = ask(request)
     assert reply == f"OK #t {expected}\n", f"{request}: {reply}"
 
 
@@ -93,5 +105,21 @@ try:
     expect_reply("RECORD H trip=1", "container=H trip=1 now=1000 checked=0 acked=700")
     line = "container=A trip=1 active=too_warm,needs_power past=none"
     expect_reply("ALARMS", f"now=1000 listed=1\n{line}")
+    server.kill()
+    server.wait()
+
+    shutil.rmtree("data")
+    unpack("yard_without_gas.zip")
+    server = start_server()
+    expect_reply("END E seq=2", "container=E trip=1 entries=0 seq=2 now=100\nended=yes")
+    assert "safe_unplugged=695 " in ask("UNPLUG G seq=2")
+    assert "safe_unplugged=87 " in ask("GAS G seq=3 o2=3 co2=15")
+    server.kill()
+    server.wait()
+
+    # The forecast that the earlier version saved no longer counts.
+    server = start_server()
+    expect_reply("ADVANCE 101", "now=101")
+    expect_reply("ALARMS", "now=101 listed=1\ncontainer=G trip=1 active=needs_power past=none")
 finally:
     server.kill()
