@@ -172,6 +172,11 @@ fn door_on_request(inside: Air) -> Door {
 }
 
 pub fn Container.gas(edit self, mix: Mix) {
+  // No mix suffocates the load.
+  claim if succeeds {
+    @climate.air.oxygen >= 2 and @climate.air.carbon_dioxide <= 18
+  }
+
   // Someone may be inside.
   if @door is :open and not mix.is_breathable() { fail Rejection.door_open }
 

@@ -114,6 +114,14 @@ pub fn Yard.carry_out(edit self, id: ContainerId, order: Order) {
     (old @trips).row(id) is some(trip) and @trips.row(id)?.container == trip.container.unplugged()
   }
 
+  // **GAS** leaves the fruit's temperature, every log and every alarm record as they were.
+  claim if order.command is :gas(_) {
+    @trips.row(id)?.container.climate.fruit == (old @trips).row(id)?.container.climate.fruit
+      and identical(@log, old @log)
+      and identical(@listed, old @listed)
+      and every key: TripKey { @record_of(key) == (old self).record_of(key) }
+  }
+
   history = @histories.get(id)
   if history?.last_order == order { return }
   last_sequence = history?.last_order.sequence else 0
@@ -141,6 +149,7 @@ pub fn Yard.carry_out(edit self, id: ContainerId, order: Order) {
 
 fn Yard.edit_container(edit self, id: ContainerId, make_edit: fn(edit Container) fails Rejection) {
   claim @keeps_alarms_since(old self)
+  claim every key: TripKey { @record_of(key) == (old self).record_of(key) }
 
   var trip = @trips.get(id) else fail Rejection.empty
   make_edit(edit trip.container)
