@@ -46,6 +46,7 @@ A request is one datagram of text, of up to 1,400 bytes, which begins with `#` a
 | `UNPLUG id seq=N`, `PLUG id seq=N` | Cuts or restores power. Without it, nothing cools, vents or scrubs. |
 | `OPEN id seq=N` | Asks to open the door. **OK doesn't mean that it's open:** poll until `door=airing` becomes `door=open`. |
 | `CLOSE id seq=N` | Locks the door, or withdraws the request to open it. |
+| `GAS id seq=N o2=P co2=P` | Replaces the air with that mix, at once, with or without power. |
 | `END id seq=N` | Ends the trip. Its log is kept, and the status says `ended=yes`. |
 | `ALARMS`, `ALARMS after=id trip=N` | Lists up to 8 trips that need attention, from the start or after that one. |
 | `RECORD id trip=N` | Gives a trip's alarms, whether it's running or has ended. |
@@ -67,6 +68,10 @@ A request is one datagram of text, of up to 1,400 bytes, which begins with `#` a
 | `ambient` | The temperature outside | -20 to 50 | 20 |
 
 All but `kg` may have two decimal places.
+
+**Gassing.** `GAS` needs both `o2`, from 3 to 20, and `co2`, from 0 to 15. They may have two decimal places, and come to 21 at most. The targets stay as they were, and the fruit and the unit go on from the new air. The reply has the new estimate, the next log entry has the readings at its end, and alarms see the new air at their next check.
+
+Someone may be inside an open container, so **`GAS` is refused as `door_open` while the door is open,** unless the mix is fit to breathe (at least 19.5% oxygen and at most 0.5% carbon dioxide). Send `CLOSE` first. A door that's airing opens at once on such a mix, and goes on airing after any other.
 
 **The estimate.** `safe_unplugged` is how many minutes from now the load would stay safe with no power and no further commands. `hazard` is what would harm it next, or is harming it already: `too_warm`, `too_cold`, `low_o2` (under 2%) or `high_co2` (over 18%). With `hazard=none`, it lasts at least the week that the estimate looks ahead.
 
@@ -122,7 +127,7 @@ For an `ACK`'s `upto`, use the `now` of the reply that was read, so that it cove
 
 **The unit**
 - Supply air is never commanded below the load's freezing limit, or above its warm limit. Fruit never drops below its freezing limit unless it's colder than that outside.
-- While a load has power, its oxygen never falls below 2% and its carbon dioxide never rises above 18%, whatever its targets. Reaching those targets is only tested.
+- While a load has power, its oxygen never falls below 2% and its carbon dioxide never rises above 18%, whatever its targets. Nor does a `GAS` ever leave them there. Reaching those targets is only tested.
 - A load counts as warm when its fruit is both over 1 °C above its target and over 2.5 °C above its freezing limit. A locked load also does in any minute in which holding its gas targets would leave its fruit both above its warm limit and over 0.01 °C above its target.
 - A warm load that's locked and has power gets just the air that it needs. It's vented when oxygen is under 3% or carbon dioxide is over 16%, and scrubbed when that's over 15%.
 - Any other locked load with power is scrubbed just when its carbon dioxide is over its target, and vented just when that's over by more than a point or its oxygen is under its target.
@@ -149,8 +154,9 @@ For an `ACK`'s `upto`, use the `now` of the reply that was read, so that it cove
 
 **Commands**
 - Only time and numbered commands change a container. A command changes nothing unless it has the container's next number. One that succeeds uses that number up for good, and one that's refused changes nothing.
-- A command with the next number is accepted, unless the container is loaded (for `LOAD`) or empty (for the rest), the target is outside the load's limits, or the yard is full. A repeat of the last one succeeds too.
-- A command does just what it names. It leaves the other containers and the time alone, and during a trip it never changes the fruit, the air or the load's limits.
+- A command with the next number is accepted, unless the container is loaded (for `LOAD`) or empty (for the rest), the target is outside the load's limits, the yard is full, or it's a `GAS` that would leave unfit air behind an open door. A repeat of the last one succeeds too.
+- A command does just what it names. It leaves the other containers and the time alone, and during a trip it never changes the fruit or the load's limits. Only `GAS` changes the air.
+- A `GAS` leaves exactly its mix, and no copy of it is carried out again. It changes no target, log entry or alarm record, and changes the door only by opening one that's airing, if the mix is fit to breathe.
 - A command is confirmed only after a change that carried it out has returned from the store.
 
 The simulation of a container can't panic or overflow. That an alarm's counts are under the yard's time, and so can't overflow either, is checked at each minute.

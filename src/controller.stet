@@ -34,8 +34,8 @@ pub type TargetTemperature = Celsius where -4 <= it <= 30
 pub type TargetOxygen = Percent where oxygen_floor <= it <= 20
 pub type TargetCarbonDioxide = Percent where 0.5 <= it <= carbon_dioxide_ceiling
 
-// Oxygen is held up to its target, and carbon dioxide down to its own. Only the fruit's breathing
-// moves them the other way.
+// Oxygen is held up to its target, and carbon dioxide down to its own. The unit never moves them
+// the other way, which takes the fruit's breathing or a GAS.
 pub data Targets {
   temperature: TargetTemperature = 0,
   oxygen: TargetOxygen = 5,
