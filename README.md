@@ -127,7 +127,7 @@ For an `ACK`'s `upto`, use the `now` of the reply that was read, so that it cove
 
 **The unit**
 - Supply air is never commanded below the load's freezing limit, or above its warm limit. Fruit never drops below its freezing limit unless it's colder than that outside.
-- While a load has power, its oxygen never falls below 2% and its carbon dioxide never rises above 18%, whatever its targets. Nor does a `GAS` ever leave them there. Reaching those targets is only tested.
+- While a load has power, its oxygen never falls below 2% and its carbon dioxide never rises above 18%, whatever its targets. Reaching those targets is only tested. No `GAS` takes the air past those levels either.
 - A load counts as warm when its fruit is both over 1 °C above its target and over 2.5 °C above its freezing limit. A locked load also does in any minute in which holding its gas targets would leave its fruit both above its warm limit and over 0.01 °C above its target.
 - A warm load that's locked and has power gets just the air that it needs. It's vented when oxygen is under 3% or carbon dioxide is over 16%, and scrubbed when that's over 15%.
 - Any other locked load with power is scrubbed just when its carbon dioxide is over its target, and vented just when that's over by more than a point or its oxygen is under its target.
