@@ -126,11 +126,15 @@ For an `ACK`'s `upto`, use the `now` of the reply that was read, so that it cove
 - While it's airing and has power, the vent runs, unless the fruit is above 20 °C and over 1 °C above its target, when it may be cooled first. That this gets the door open in the end is only tested.
 
 **The unit**
-- Supply air is never commanded below the load's freezing limit, or above its warm limit. Fruit never drops below its freezing limit unless it's colder than that outside.
+
+Here, *locked* means `door=locked`, so it leaves out a door that's airing.
+- Supply air is never commanded below the load's freezing limit, or above its warm limit. Fruit never drops below its freezing limit unless the yard is colder than that limit. In such a yard it can, even with power.
 - While a load has power, its oxygen never falls below 2% and its carbon dioxide never rises above 18%, whatever its targets. Reaching those targets is only tested. No `GAS` takes the air past those levels either.
-- A load counts as warm when its fruit is both over 1 °C above its target and over 2.5 °C above its freezing limit. A locked load also does in any minute in which holding its gas targets would leave its fruit both above its warm limit and over 0.01 °C above its target.
-- A warm load that's locked and has power gets just the air that it needs. It's vented when oxygen is under 3% or carbon dioxide is over 16%, and scrubbed when that's over 15%.
-- Any other locked load with power is scrubbed just when its carbon dioxide is over its target, and vented just when that's over by more than a point or its oxygen is under its target.
+- A locked load counts as *warm* in either of two cases:
+  - Its fruit is over 1 °C above its target, and over 2.5 °C above its freezing limit.
+  - A minute of holding its gas targets would leave its fruit above its warm limit, and over 0.01 °C above its target.
+- A warm load that's locked and has power gets only the air that it needs. It's vented when oxygen is under 3% or carbon dioxide is over 16%, and scrubbed when carbon dioxide is over 15%.
+- Any other locked load with power follows its gas targets. It's vented when oxygen is under its target or carbon dioxide is over its target by more than a point, and scrubbed when carbon dioxide is over its target at all.
 - A locked load is never vented or scrubbed just for a gas target in a minute that leaves its fruit above its warm limit, unless it's then within 0.01 °C of its target.
 - A load that's above 10 °C and over 1 °C above its target gets colder in every minute that it's vented without needing air. That every load with power is cooled in the end is only tested.
 
@@ -142,7 +146,8 @@ For an `ACK`'s `upto`, use the `now` of the reply that was read, so that it cove
 
 **The estimate**
 - A safe load that's unplugged and left alone stays safe for every minute of its estimate. Unless that's a full week, it meets the named hazard a minute later. A load that's unsafe already gets 0, and a hazard that it has.
-- The yard does what the estimate foresaw: `UNPLUG` leaves the container that the estimate starts from, and each minute of the yard takes every container through exactly one of the estimate's steps.
+- After `UNPLUG`, a container that's left alone does just what the estimate foresaw, minute for minute.
+- The proof covers only the time without power. A load that's plugged in again in time can still go on warming past its limit, if the unit can barely hold it (see REVIEWS.md).
 
 **Alarms**
 - Each running trip is checked once a minute. An alarm becomes active just when the table above says, and the check then updates its `first`, `last`, `minutes` and `worst`. Otherwise it's inactive, and they stay as they were.
@@ -156,16 +161,15 @@ For an `ACK`'s `upto`, use the `now` of the reply that was read, so that it cove
 - Only time and numbered commands change a container. A command changes nothing unless it has the container's next number. One that succeeds uses that number up for good, and one that's refused changes nothing.
 - A command with the next number is accepted, unless the container is loaded (for `LOAD`) or empty (for the rest), the target is outside the load's limits, the yard is full, or it's a `GAS` that would leave unfit air behind an open door. A repeat of the last one succeeds too.
 - A command does just what it names. It leaves the other containers and the time alone, and during a trip it never changes the fruit or the load's limits. Only `GAS` changes the air.
-- A `GAS` leaves exactly its mix, and no copy of it is carried out again. It changes no target, log entry or alarm record, and changes the door only by opening one that's airing, if the mix is fit to breathe.
+- A `GAS` leaves exactly its mix, and no copy with the same number is carried out again. It changes no target, log entry or alarm record, and changes the door only by opening one that's airing, if the mix is fit to breathe.
 - A command is confirmed only after a change that carried it out has returned from the store.
 
-The simulation of a container can't panic or overflow. That an alarm's counts are under the yard's time, and so can't overflow either, is checked at each minute.
+The simulation of a container can't panic or overflow. That an alarm's counts don't overflow is checked each minute, at run time.
 
 ### Where the proofs stop
 - They're about this simulation, and say nothing of a real container.
 - They begin with a request that has been parsed, and end with the values that a reply is worded from.
-- An entry's counts and `min_supply` are proved to be right one minute at a time. Their totals over an interval are tested too.
-- So are a record's counts and `worst`, and the count of checks in a row that saw the door open or airing. Their totals over a trip are tested against a slow model.
+- Running totals are proved to be updated correctly each minute, but their final values are only tested. Those are an entry's counts and `min_supply`, a record's counts and `worst`, and how long a door has been open or airing, which decides when the two door alarms begin.
 - Those about the yard assume that the store works as documented. Those about the log's entries and about alarms also assume that this program, or an earlier version of it, wrote all of the saved data, starting from an empty yard.
 
 ### Checked at run time
