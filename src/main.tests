@@ -933,6 +933,20 @@ test "nobody is gassed behind an open door, and the refused command's number is 
   })
 }
 
+test "a load that's airing isn't gassed until the request to open is withdrawn" {
+  with_server(() => {
+    tell_all(["LOAD A seq=1 kg=20000 fruit=0", "GAS A seq=2 o2=8 co2=10", "OPEN A seq=3"])
+    expect ask("GAS A seq=4 o2=5 co2=12") == "ERR door_open"
+    expect fields(ask("STATUS A"), "seq o2 co2 door") == "3 8.00 10.00 airing"
+    tell_all(["CLOSE A seq=4", "GAS A seq=5 o2=5 co2=12", "ADVANCE 30"])
+    expect fields(ask("STATUS A"), "o2 co2 door") == "5.81 11.38 locked"
+
+    expect fields(ask("OPEN A seq=6"), "door") == "airing"
+    expect ask("GAS A seq=7 o2=19.49 co2=0") == "ERR door_open"
+    expect fields(ask("GAS A seq=7 o2=19.5 co2=0.5"), "door") == "open"
+  })
+}
+
 test "a mix that's fit to breathe opens a door only if that was asked for" {
   with_server(() => {
     tell("LOAD C1 seq=1 kg=20000 fruit=0")
