@@ -130,5 +130,15 @@ spec fn Yard.doors_wait_for_orders_since(self, earlier: Yard) -> Bool {
   }
 }
 
+// A change that takes no time can give a container unfit air only if it leaves the door locked.
+spec fn Yard.keeps_unfit_air_locked_since(self, earlier: Yard) -> Bool {
+  every id: ContainerId {
+    if @now == earlier.now and @door(id) is not :locked and @trips.row(id) is some(trip) {
+      inside = trip.container.climate.air
+      earlier.trips.row(id)?.container.climate.air == inside or is_fit_to_breathe(inside)
+    }
+  }
+}
+
 // A container that isn't on a trip counts as locked, so no trip can begin unlocked.
 spec fn Yard.door(self, id: ContainerId) -> Door { @trips.row(id)?.container.door else :locked }

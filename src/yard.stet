@@ -78,6 +78,9 @@ pub Yard is saved_state.Stored {
     // **The door** is unlocked only by OPEN, which stands until CLOSE or END.
     proved require after.doors_wait_for_orders_since(before)
 
+    // No command puts unfit air behind a door that's airing or open.
+    proved require after.keeps_unfit_air_locked_since(before)
+
     // Only time and numbered commands change a container, and no number can be used again.
     proved require after.follows_orders_since(before)
 
