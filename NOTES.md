@@ -1,8 +1,7 @@
 # Notes
 
 ## Open questions
-- **What should `GAS` do while the door is open?** Its ticket doesn't say, and replacing the air there would break rule 1, with someone perhaps inside. So it's refused as `door_open`, which is a new reason, unless the mix is itself fit to breathe. Locking the door instead could shut someone in.
-- **May `GAS` open a door that's airing?** Its ticket says that it changes nothing but the air. But a door that was asked to open has always opened as soon as the air is fit, so a mix that's fit to breathe opens it at once.
+None.
 
 ## Rules that must always hold
 1. The door stays locked until the air inside is fit to breathe, and the air stays fit for as long as the door is open.
@@ -19,6 +18,7 @@
 12. Alarms only watch. Neither a check nor an `ACK` changes a container, its log or its `seq`.
 13. However often the network repeats or delays a `GAS`, the load is gassed once at most.
 14. `GAS` never changes the fruit's temperature, a log entry, an alarm record or another container.
+15. No `GAS` puts unfit air behind a door that's airing or open.
 
 ## Other rules that a user would notice
 - Air is fit to breathe when it has at least 19.5% oxygen and at most 0.5% carbon dioxide.
@@ -38,7 +38,6 @@
 - An open door never shuts itself, since someone may be inside. The unit is off until `CLOSE`.
 - Airing out needs power, apart from what leaks in. A warm load that breathes much faster than the vent can clear (28 t does above about 21 °C) is cooled first, and shows `door=airing vent=off` meanwhile. A request to open waits for as long as that takes, until it's withdrawn.
 - A load is never cooled below its target to open its door. So a full load that's held at about 20 °C or more airs until its target is lowered.
-- `GAS` doesn't withdraw a request to open. A container that's airing goes on airing, and so vents the new gas away.
 - A container can be unplugged whatever its door is doing.
 - Fruit may be loaded outside its limits. Ice, humidity and lasting damage aren't modeled, so a load that's brought back within its limits counts as safe again.
 - Replies round to two places, but decisions use six, so a door can still be airing at `co2=0.50`.

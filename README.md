@@ -71,7 +71,7 @@ All but `kg` may have two decimal places.
 
 **Gassing.** `GAS` needs both `o2`, from 3 to 20, and `co2`, from 0 to 15. They may have two decimal places, and come to 21 at most. The targets stay as they were, and the fruit and the unit go on from the new air. The reply has the new estimate, the next log entry has the readings at its end, and alarms see the new air at their next check.
 
-Someone may be inside an open container, so **`GAS` is refused as `door_open` while the door is open,** unless the mix is fit to breathe (at least 19.5% oxygen and at most 0.5% carbon dioxide). Send `CLOSE` first. A door that's airing opens at once on such a mix, and goes on airing after any other.
+Someone may be inside an open container, and one that's airing would vent the gas away. So **`GAS` is refused as `door_open` while the door is airing or open,** unless the mix is fit to breathe (at least 19.5% oxygen and at most 0.5% carbon dioxide). Send `CLOSE` first. A door that's airing opens at once on such a mix.
 
 **The estimate.** `safe_unplugged` is how many minutes from now the load would stay safe with no power and no further commands. `hazard` is what would harm it next, or is harming it already: `too_warm`, `too_cold`, `low_o2` (under 2%) or `high_co2` (over 18%). With `hazard=none`, it lasts at least the week that the estimate looks ahead.
 
@@ -123,6 +123,7 @@ For an `ACK`'s `upto`, use the `now` of the reply that was read, so that it cove
 **The door**
 - It's only ever open while the air has at least 19.5% oxygen and at most 0.5% carbon dioxide, and it's never still airing once the air is that good.
 - Only a new `OPEN` for that container unlocks it. The request stands, and an open door stays open, until `CLOSE` or `END`.
+- No command puts unfit air behind a door that's airing or open.
 - While it's airing and has power, the vent runs, unless the fruit is above 20 °C and over 1 °C above its target, when it may be cooled first. That this gets the door open in the end is only tested.
 
 **The unit**
@@ -159,7 +160,7 @@ Here, *locked* means `door=locked`, so it leaves out a door that's airing.
 
 **Commands**
 - Only time and numbered commands change a container. A command changes nothing unless it has the container's next number. One that succeeds uses that number up for good, and one that's refused changes nothing.
-- A command with the next number is accepted, unless the container is loaded (for `LOAD`) or empty (for the rest), the target is outside the load's limits, the yard is full, or it's a `GAS` that would leave unfit air behind an open door. A repeat of the last one succeeds too.
+- A command with the next number is accepted, unless the container is loaded (for `LOAD`) or empty (for the rest), the target is outside the load's limits, the yard is full, or it's a `GAS` that would leave unfit air behind a door that's airing or open. A repeat of the last one succeeds too.
 - A command does just what it names. It leaves the other containers and the time alone, and during a trip it never changes the fruit or the load's limits. Only `GAS` changes the air.
 - A `GAS` leaves exactly its mix, and no copy with the same number is carried out again. It changes no target, log entry or alarm record, and changes the door only by opening one that's airing, if the mix is fit to breathe.
 - A command is confirmed only after a change that carried it out has returned from the store.

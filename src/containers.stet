@@ -177,11 +177,11 @@ pub fn Container.gas(edit self, mix: Mix) {
     @climate.air.oxygen >= 2 and @climate.air.carbon_dioxide <= 18
   }
 
-  // Someone may be inside.
-  if @door is :open and not mix.is_breathable() { fail Rejection.door_open }
+  // Someone may be inside an open container, and one that's airing would vent the gas away.
+  if @door is not :locked and not mix.is_breathable() { fail Rejection.door_open }
 
   @climate.air = mix
-  if @door is :airing { @door = door_on_request(mix) }
+  if @door is :airing { @door = :open }
 }
 
 pub fn Container.set(edit self, settings: Settings) {

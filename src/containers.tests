@@ -193,12 +193,13 @@ test "an open container can be gassed only with a mix that's fit to breathe" {
   expect container.door is :open and container.climate.air == fit_mix
 }
 
-test "a container that's airing can be gassed, and opens if the mix is fit to breathe" {
+test "so can one that's airing, which then opens" {
   var container = settled()
   container.ask_to_open()
+  before = copy container
   for mix in unfit_mixes {
-    container.gas(mix)
-    expect container.door is :airing and container.climate.air == mix
+    expect container.gas(mix) fails :door_open
+    expect container.door is :airing and container == before
   }
 
   container.gas(fit_mix)

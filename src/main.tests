@@ -926,10 +926,11 @@ test "nobody is gassed behind an open door, and the refused command's number is 
 
     // A repeat is confirmed, and does nothing, whatever the air has become.
     expect fields(ask("OPEN C1 seq=6"), "door") == "airing"
-    expect fields(ask("GAS C1 seq=7 o2=18 co2=1"), "door vent") == "airing on"
+    expect fields(ask("GAS C1 seq=7 o2=19.5 co2=0.5"), "door") == "open"
     tell("ADVANCE 40")
     opened = ask("STATUS C1")
-    expect fields(opened, "door") == "open" and ask("GAS C1 seq=7 o2=18 co2=1") == opened
+    expect fields(opened, "door o2") == "open 20.90"
+    expect ask("GAS C1 seq=7 o2=19.5 co2=0.5") == opened
   })
 }
 
@@ -956,14 +957,14 @@ test "a mix that's fit to breathe opens a door only if that was asked for" {
   })
 }
 
-test "a GAS that races with the door's opening either delays that, or is refused" {
+test "a GAS that races with the door's opening is refused, and doesn't delay that" {
   with_server(() => {
     tell_all(["LOAD C1 seq=1 kg=20000 fruit=0", "GAS C1 seq=2 o2=20 co2=0.6", "OPEN C1 seq=3"])
     requests = ["ADVANCE 20", "GAS C1 seq=4 o2=3 co2=15"]
     replies = simulate(only: [], () => tasks.map_index(2, i => ask(requests[i], "client-{i}")))
 
-    expected = if replies[1] == "ERR door_open" { "3 open" } else { "4 airing" }
-    expect fields(ask("STATUS C1"), "seq door") == expected
+    expect replies[1] == "ERR door_open"
+    expect fields(ask("STATUS C1"), "seq door") == "3 open"
   })
 }
 

@@ -11,7 +11,7 @@ spec fn Yard.allows(self, id: ContainerId, command: Command) -> Bool {
     (:load(load, _, settings), none) => @trips.count_in(:all) < 2_000 and suits(settings, load)
     (:load(_, _, _), some(_)) | (_, none) => false
     (:set(settings), some(trip)) => suits(settings, trip.container.climate.load)
-    (:gas(mix), some(trip)) => trip.container.door is not :open or is_fit_to_breathe(mix)
+    (:gas(mix), some(trip)) => trip.container.door is :locked or is_fit_to_breathe(mix)
     (_, some(_)) => true
   }
 }
@@ -59,7 +59,7 @@ spec fn has_obeyed(command: Command, before: Container, after: Container) -> Boo
   door_is_right = match command {
     :open => after.door is :airing | :open
     :close => after.door is :locked
-    :gas(mix) if before.door is :airing and is_fit_to_breathe(mix) => after.door is :open
+    :gas(mix) if before.door is :airing => after.door is :open and is_fit_to_breathe(mix)
     else => after.door == before.door
   }
 

@@ -8,5 +8,5 @@ pub type Rejection =
   | loaded         // The container is already on a trip.
   | empty          // The container isn't on a trip.
   | unsafe_target  // The target temperature is outside the load's limits.
-  | door_open      // The door is open, and the mix isn't fit to breathe.
+  | door_open      // The door is airing or open, and the mix isn't fit to breathe.
   | full           // The yard has no room for another container.
