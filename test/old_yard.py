@@ -24,6 +24,14 @@ The program at commit 12cd1a9, which had no GAS, was killed after these:
     END E seq=2
     ADVANCE 100
 
+The program at commit 071b250, which gassed a load whose door was airing, was killed after these:
+
+    LOAD A seq=1 kg=20000 fruit=0
+    GAS A seq=2 o2=8 co2=10
+    OPEN A seq=3
+    GAS A seq=4 o2=5 co2=12
+    ADVANCE 30
+
 Each archive leaves out the two files that only reserve room on the disk.
 """
 import os
@@ -121,5 +129,18 @@ try:
     server = start_server()
     expect_reply("ADVANCE 101", "now=101")
     expect_reply("ALARMS", "now=101 listed=1\ncontainer=G trip=1 active=needs_power past=none")
+    server.kill()
+    server.wait()
+
+    # A GAS that would now be refused is still confirmed as a repeat, and does nothing.
+    shutil.rmtree("data")
+    unpack("yard_gassed_while_airing.zip")
+    server = start_server()
+    repeat = ask("GAS A seq=4 o2=5 co2=12")
+    assert {"OK", "seq=4", "o2=17.78", "co2=2.40", "door=airing"} <= set(repeat.split()), repeat
+    assert ask("GAS A seq=5 o2=5 co2=12") == "ERR #t door_open\n"
+    expect_reply("ADVANCE 90", "now=90")
+    opened = ask("STATUS A")
+    assert "door=open " in opened and ask("GAS A seq=4 o2=5 co2=12") == opened, opened
 finally:
     server.kill()
