@@ -184,6 +184,35 @@ test "gas targets don't hold fruit above its warm limit, but get the cooling tha
   })
 }
 
+test "gas targets don't vent fruit below its freezing limit, but get the heat that's to spare" {
+  with_server(() => {
+    tell("LOAD B seq=1 kg=1000 fruit=0 warm_limit=0 freezing_limit=-1 ambient=-20 target_o2=20")
+    tell_all(["GAS B seq=2 o2=5 co2=12", "ADVANCE 60"])
+    expect fields(ask("STATUS B"), "fruit o2 co2 vent") == "-0.99 18.68 1.71 off"
+    tell("ADVANCE 1440")
+    expect fields(ask("STATUS B"), "fruit o2 co2") == "-0.55 20.03 0.72"
+    expect body("RECORD B trip=1") == ""
+  })
+}
+
+test "a frozen load in a freezing yard is scrubbed for its gas target, but not vented" {
+  with_server(() => {
+    tell(
+      "LOAD H seq=1 kg=4000 fruit=-2 warm_limit=0 freezing_limit=-0.5 ambient=-20 target_co2=0.5"
+    )
+    expect fields(ask("GAS H seq=2 o2=5 co2=12"), "vent scrubber") == "off on"
+  })
+}
+
+test "a frozen load in a milder yard is vented for its gas targets" {
+  with_server(() => {
+    tell("LOAD F seq=1 kg=20000 fruit=-2 ambient=10 target_o2=20")
+    expect fields(ask("GAS F seq=2 o2=5 co2=12"), "vent") == "on"
+    tell("ADVANCE 60")
+    expect fields(ask("STATUS F"), "fruit o2 co2") == "-1.67 20.02 0.71"
+  })
+}
+
 test "a load whose target is its warm limit gets its gas targets" {
   with_server(() => {
     load = "kg=20000 fruit=6 target=5 ambient=30 target_co2=5 target_o2=10"
