@@ -130,6 +130,14 @@ pub fn Container.after_minute(self) -> Container {
       and (not @activity().scrubs() or @climate.air.carbon_dioxide > 15)
   }
 
+  // So does **the freezing limit**, in a yard that's colder than that. In a minute that leaves a
+  // locked load too cold, it's vented only if it needs that, unless it's all but at its target.
+  claim if @door is :locked
+      and @climate.ambient < limit
+      and result.climate.fruit < min(limit, @targets.temperature - 0.01) {
+    not @activity().vents() or not has_safe_air
+  }
+
   // The door never opens unless it was asked to, and a request never lapses.
   claim @door.may_become(result.door)
 
