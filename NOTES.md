@@ -19,6 +19,7 @@ None.
 13. However often the network repeats or delays a `GAS`, the load is gassed once at most.
 14. `GAS` never changes the fruit's temperature, a log entry, an alarm record or another container.
 15. No `GAS` puts unfit air behind a door that's airing or open.
+16. In a yard below its freezing limit, a locked load is never vented just for a gas target in a minute that leaves its fruit below that limit, unless it's within 0.01 °C of its target.
 
 ## Other rules that a user would notice
 - Air is fit to breathe when it has at least 19.5% oxygen and at most 0.5% carbon dioxide.
@@ -30,7 +31,7 @@ None.
 - A refusal isn't final. A command that was refused as early is still one that the client sent, under that number, so a delayed copy of it is carried out if that number is next. So is a copy of a `LOAD` that was refused as `full`, once there's room, and a copy of an `ACK` that was refused as `range`, once the yard has reached its minute.
 - The yard's time stands still while the server is down or can't save, and runs slower if the machine can't keep up. No minute is skipped.
 - The simulation moves in whole minutes, so a container that's unplugged and plugged in again within one logs no unplugged time.
-- A load counts as warm when its fruit is both over 1 °C above its target and over 2.5 °C above its freezing limit. A locked load also counts as warm in any minute in which holding its gas targets would leave its fruit both above its warm limit and over 0.01 °C above its target.
+- A load counts as warm when its fruit is both over 1 °C above its target and over 2.5 °C above its freezing limit. A locked load also counts as warm in any minute in which holding its gas targets would leave its fruit both above its warm limit and over 0.01 °C above its target. That's judged without any venting that rule 16 holds back.
 - While a load counts as warm, carbon dioxide may rise to 15% and oxygen may fall to 3%, whatever their targets and however cold the yard is.
 - The vent helps the scrubber once carbon dioxide is more than one point too high. So a target that's too low for the scrubber alone is held only to within a point.
 - In a hot yard, or with a target near the freezing limit, the fruit may settle above its target, since supply air can't go below the freezing limit.

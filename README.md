@@ -131,12 +131,14 @@ For an `ACK`'s `upto`, use the `now` of the reply that was read, so that it cove
 Here, *locked* means `door=locked`, so it leaves out a door that's airing.
 - Supply air is never commanded below the load's freezing limit, or above its warm limit. Fruit never drops below its freezing limit unless the yard is colder than that limit. In such a yard it can, even with power.
 - While a load has power, its oxygen never falls below 2% and its carbon dioxide never rises above 18%, whatever its targets. Reaching those targets is only tested. No `GAS` takes the air past those levels either.
+- A locked load's gas targets *would freeze it* if the yard is colder than its freezing limit, and a minute of holding them would leave its fruit below that limit, and over 0.01 °C below its target.
 - A locked load counts as *warm* in either of two cases:
   - Its fruit is over 1 °C above its target, and over 2.5 °C above its freezing limit.
-  - A minute of holding its gas targets would leave its fruit above its warm limit, and over 0.01 °C above its target.
+  - A minute of holding its gas targets would leave its fruit above its warm limit, and over 0.01 °C above its target. If they would freeze it, that's judged by the minute without the venting that they ask for.
 - A warm load that's locked and has power gets only the air that it needs. It's vented when oxygen is under 3% or carbon dioxide is over 16%, and scrubbed when carbon dioxide is over 15%.
-- Any other locked load with power follows its gas targets. It's vented when oxygen is under its target or carbon dioxide is over its target by more than a point, and scrubbed when carbon dioxide is over its target at all.
+- Any other locked load with power follows its gas targets. It's vented when oxygen is under its target or carbon dioxide is over its target by more than a point, and scrubbed when carbon dioxide is over its target at all. But if they would freeze it, it's vented only as a warm load is, and only the scrubber follows its target.
 - A locked load is never vented or scrubbed just for a gas target in a minute that leaves its fruit above its warm limit, unless it's then within 0.01 °C of its target.
+- In a yard that's colder than its freezing limit, a locked load is never vented just for a gas target in a minute that leaves its fruit below that limit, unless it's then within 0.01 °C of its target.
 - A load that's above 10 °C and over 1 °C above its target gets colder in every minute that it's vented without needing air. That every load with power is cooled in the end is only tested.
 
 **The log**

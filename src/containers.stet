@@ -72,9 +72,10 @@ pub fn Container.activity(self) -> Activity {
       and result.scrubs() == (@climate.air.carbon_dioxide > 15)
   }
 
-  // Any other locked load with power is vented and scrubbed just as its gas targets call for.
+  // Any other locked load with power is vented and scrubbed just as its gas targets call for,
+  // except that it's vented like a warm one if they would freeze it.
   claim if @door is :locked and @is_plugged_in and not @counts_as_warm() {
-    result is :running(_, treatment) and treatment == @treatment_for_gas_targets()
+    result is :running(_, treatment) and treatment == @treatment_unless_warm()
   }
 
   // Only a hot load that's being cooled ever has to wait for the vent.
@@ -92,10 +93,18 @@ pub fn Container.activity(self) -> Activity {
 
 // This is for a load that's locked.
 spec fn Container.counts_as_warm(self) -> Bool {
-  holding = controller.run(@climate, @targets, @treatment_for_gas_targets())
   @climate.fruit > max(@targets.temperature + 1, @climate.load.freezing_limit + 2.5)
-    or @climate.after_minute(holding).fruit
-      > max(@climate.load.warm_limit, @targets.temperature + 0.01)
+    or @would_overheat(@treatment_unless_warm())
+}
+
+spec fn Container.treatment_unless_warm(self) -> Treatment {
+  wanted = @treatment_for_gas_targets()
+  needs_vent = @climate.air.oxygen < 3 or @climate.air.carbon_dioxide > 16
+  if @would_freeze(wanted) {
+    Treatment { vents: needs_vent, scrubs: wanted.scrubs }
+  } else {
+    wanted
+  }
 }
 
 spec fn Container.treatment_for_gas_targets(self) -> Treatment {
@@ -104,6 +113,17 @@ spec fn Container.treatment_for_gas_targets(self) -> Treatment {
     vents: oxygen < @targets.oxygen or carbon_dioxide > @targets.carbon_dioxide + 1,
     scrubs: carbon_dioxide > @targets.carbon_dioxide,
   }
+}
+
+spec fn Container.would_overheat(self, treatment: Treatment) -> Bool {
+  @climate.after_minute(controller.run(@climate, @targets, treatment)).fruit
+    > max(@climate.load.warm_limit, @targets.temperature + 0.01)
+}
+
+spec fn Container.would_freeze(self, treatment: Treatment) -> Bool {
+  fruit = @climate.after_minute(controller.run(@climate, @targets, treatment)).fruit
+  limit = @climate.load.freezing_limit
+  @climate.ambient < limit and fruit < limit and fruit < @targets.temperature - 0.01
 }
 
 pub fn Container.after_minute(self) -> Container {

@@ -23,8 +23,8 @@ const temperature_slack: Celsius = 1
 // may stay this far over it, whatever its target is.
 const freezing_slack: Celsius = 2.5
 
-// Fruit that's held at its target wavers a little. This lets a load whose target is its warm limit
-// have its gas targets.
+// Fruit that's held at its target wavers a little. This lets a load whose target is one of its
+// limits have its gas targets.
 const on_target_slack: Celsius = 0.01
 
 // Degrees of colder supply air, for each degree that the fruit is too warm.
@@ -48,8 +48,15 @@ pub fn hold_targets(climate: Climate, targets: Targets) -> Activity {
 
   if is_warm(climate, targets) { return save_cooling(climate, targets) }
 
-  // A gas target is only a wish, so the load also counts as warm if holding one would harm it.
-  holding = run(climate, targets, choose_treatment(climate, targets.oxygen, targets.carbon_dioxide))
+  // A gas target is only a wish, so the vent ignores one that would freeze the load. The scrubber
+  // needn't, since it gives off heat.
+  wanted = choose_treatment(climate, targets.oxygen, targets.carbon_dioxide)
+  var holding = run(climate, targets, wanted)
+  if freezes(climate, targets, holding) {
+    holding = run(climate, targets, Treatment { ..wanted, vents: needed_treatment(climate).vents })
+  }
+
+  // The load also counts as warm if what's left of its wishes would overheat it.
   if overheats(climate, targets, holding) { save_cooling(climate, targets) } else { holding }
 }
 
@@ -66,7 +73,7 @@ pub fn air_out(climate: Climate, targets: Targets) -> Activity {
 
 // Gives a warm load just the air that it needs.
 fn save_cooling(climate: Climate, targets: Targets) -> Activity {
-  run(climate, targets, choose_treatment(climate, oxygen_floor, carbon_dioxide_ceiling))
+  run(climate, targets, needed_treatment(climate))
 }
 
 // Gives the air this treatment, with the supply air that suits it.
@@ -83,6 +90,17 @@ fn is_warm(climate: Climate, targets: Targets) -> Bool {
 fn overheats(climate: Climate, targets: Targets, activity: Activity) -> Bool {
   fruit = climate.fruit_after_minute(activity)
   fruit > climate.load.warm_limit and fruit > targets.temperature + on_target_slack
+}
+
+// Whether it would leave the fruit below its freezing limit and off its target, in a freezing yard.
+fn freezes(climate: Climate, targets: Targets, activity: Activity) -> Bool {
+  limit = climate.load.freezing_limit
+  climate.ambient < limit
+    and climate.fruit_after_minute(activity) < min(limit, targets.temperature - on_target_slack)
+}
+
+fn needed_treatment(climate: Climate) -> Treatment {
+  choose_treatment(climate, oxygen_floor, carbon_dioxide_ceiling)
 }
 
 fn choose_treatment(

@@ -77,6 +77,53 @@ test "above its warm limit, a load gets its gas targets only within 0.01 °C of 
   expect choice(climate, 4, 12.5, Targets { temperature: edge - 0.000001 }) == (false, false)
 }
 
+// A tonne that's kept between -1 and 0 °C, in the coldest yard.
+fn chilled_tonne(fruit: FruitTemperature) -> Climate {
+  load = Load { kilograms: 1_000, freezing_limit: -1, warm_limit: 0 }
+  Climate { load, ambient: -20, fruit, air: outside_air }
+}
+
+test "a load is vented in a minute that leaves it at its freezing limit, and no colder" {
+  var climate = chilled_tonne(-0.9)
+  climate.load.freezing_limit = fruit_after_holding(climate, Targets {})
+  expect choice(climate, 4, 12.5) == (true, true)
+
+  climate.load.freezing_limit += 0.000001
+  expect choice(climate, 4, 12.5) == (false, true)
+  expect choice(climate, 3, 16) == (false, true)
+  expect choice(climate, 2.999999, 12) == (true, false)
+  expect choice(climate, 3, 16.000001) == (true, true)
+}
+
+test "below its freezing limit, a load is vented only within 0.01 °C of its target" {
+  // The supply air is at the warm limit whichever of these targets is set.
+  climate = chilled_tonne(-1)
+  edge = fruit_after_holding(climate, Targets {}) + 0.01
+  expect edge - 0.01 < -1 < edge
+  expect choice(climate, 4, 12.5, Targets { temperature: edge }) == (true, true)
+  expect choice(climate, 4, 12.5, Targets { temperature: edge + 0.000001 }) == (false, true)
+}
+
+test "a frozen load goes without the vent only in a yard that's colder than its limit" {
+  var climate = chilled_tonne(-3)
+  climate.ambient = -1
+  expect choice(climate, 4, 12.5) == (true, true)
+
+  climate.ambient -= 0.000001
+  expect choice(climate, 4, 12.5) == (false, true)
+}
+
+// By hand: in a minute the vent takes 0.08 °C from an empty container, and the scrubber adds 0.03.
+test "a load that the vent would freeze isn't scrubbed if it would be too warm without the vent" {
+  var climate = chilled_tonne(0.03)
+  climate.load = Load { kilograms: 1, freezing_limit: 0, warm_limit: 0 }
+  expect fruit_after_holding(climate, Targets {}) < -0.01
+  expect choice(climate, 4, 12.5) == (false, false)
+
+  climate.fruit = 0
+  expect choice(climate, 4, 12.5) == (false, true)
+}
+
 test "a load that's being aired is vented though that leaves it above its warm limit" {
   var climate = fresh_load(each(0.5, 0.9, 6), ambient: 50)
   climate.load.warm_limit = 0.5
