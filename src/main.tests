@@ -353,6 +353,27 @@ test "a load that's asked to open while it's hot is still cooled, and its door o
   })
 }
 
+test "airing doesn't hold fruit above its warm limit behind a door that can't open" {
+  with_server(() => {
+    tell("LOAD C seq=1 kg=28000 fruit=29.5 target=29.5 warm_limit=30 ambient=40")
+    tell_all(["ADVANCE 1440", "OPEN C seq=2"])
+    for day in 2..=7 { tell("ADVANCE {day * 1440}") }
+    expect fields(ask("STATUS C"), "fruit o2 co2 door") == "30.00 19.14 1.80 airing"
+    expect body("RECORD C trip=1")
+      == "alarm=door_waiting active=yes first=1621 last=10080 minutes=8460"
+  })
+}
+
+test "a load that the vent can clear is aired at once, though it's above its warm limit" {
+  with_server(() => {
+    tell_all(["LOAD G seq=1 kg=20000 fruit=10", "GAS G seq=2 o2=5 co2=12", "OPEN G seq=3"])
+    tell("ADVANCE 64")
+    expect fields(ask("STATUS G"), "door vent") == "airing on"
+    tell("ADVANCE 65")
+    expect fields(ask("STATUS G"), "fruit door") == "9.61 open"
+  })
+}
+
 test "a request to open outlasts other commands and a power failure" {
   with_server(() => {
     for request in ["LOAD C1 seq=1 kg=20000 fruit=0", "ADVANCE 600", "OPEN C1 seq=2"] {
