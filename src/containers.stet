@@ -144,14 +144,16 @@ pub fn Container.after_minute(self) -> Container {
 
   // **The warm limit** comes before the gas targets. In a minute that leaves a locked load too
   // warm, it's vented or scrubbed only if it needs that, unless it's all but at its target.
-  claim if @door is :locked
+  // It comes before airing too, if the load breathes too fast for that to open its door.
+  claim if (@door is :locked or @climate.outbreathes_vent())
       and result.climate.fruit > max(@climate.load.warm_limit, @targets.temperature + 0.01) {
     (not @activity().vents() or not has_safe_air)
       and (not @activity().scrubs() or @climate.air.carbon_dioxide > 15)
   }
 
-  // So does **the freezing limit**, in a yard that's colder than that. In a minute that leaves a
-  // locked load too cold, it's vented only if it needs that, unless it's all but at its target.
+  // **The freezing limit** comes before the gas targets too, in a yard that's colder than it. In a
+  // minute that leaves a locked load too cold, it's vented only if it needs that, unless it's all
+  // but at its target.
   claim if @door is :locked
       and @climate.ambient < limit
       and result.climate.fruit < min(limit, @targets.temperature - 0.01) {
