@@ -20,6 +20,7 @@ None.
 14. `GAS` never changes the fruit's temperature, a log entry, an alarm record or another container.
 15. No `GAS` puts unfit air behind a door that's airing or open.
 16. In a yard below its freezing limit, a locked load is never vented just for a gas target in a minute that leaves its fruit below that limit, unless it's within 0.01 °C of its target.
+17. A load that breathes much faster than the vent can clear is never vented just for airing in a minute that leaves its fruit above its warm limit, unless it's within 0.01 °C of its target.
 
 ## Other rules that a user would notice
 - Air is fit to breathe when it has at least 19.5% oxygen and at most 0.5% carbon dioxide.
@@ -37,7 +38,7 @@ None.
 - In a hot yard, or with a target near the freezing limit, the fruit may settle above its target, since supply air can't go below the freezing limit.
 - The unit heats as well as cools, and supply air is never above the load's warm limit. That holds even if the load then freezes, as a small one with very close limits can in a yard at -20 °C.
 - An open door never shuts itself, since someone may be inside. The unit is off until `CLOSE`.
-- Airing out needs power, apart from what leaks in. A warm load that breathes much faster than the vent can clear (28 t does above about 21 °C) is cooled first, and shows `door=airing vent=off` meanwhile. A request to open waits for as long as that takes, until it's withdrawn.
+- Airing out needs power, apart from what leaks in. A load that's cooled first shows `door=airing vent=off` meanwhile. A request to open waits for as long as that takes, until it's withdrawn.
 - A load is never cooled below its target to open its door. So a full load that's held at about 20 °C or more airs until its target is lowered.
 - A container can be unplugged whatever its door is doing.
 - Fruit may be loaded outside its limits. Ice, humidity and lasting damage aren't modeled, so a load that's brought back within its limits counts as safe again.

@@ -124,7 +124,11 @@ For an `ACK`'s `upto`, use the `now` of the reply that was read, so that it cove
 - It's only ever open while the air has at least 19.5% oxygen and at most 0.5% carbon dioxide, and it's never still airing once the air is that good.
 - Only a new `OPEN` for that container unlocks it. The request stands, and an open door stays open, until `CLOSE` or `END`.
 - No command puts unfit air behind a door that's airing or open.
-- While it's airing and has power, the vent runs, unless the fruit is above 20 °C and over 1 °C above its target, when it may be cooled first. That this gets the door open in the end is only tested.
+- While it's airing and has power, the vent runs, unless the load is cooled first. That this gets the door open in the end is only tested.
+- Only a load that breathes much faster than the vent can clear is cooled first. 28 t does from 21 to 50 °C, and no load does at 20 °C or below. Which other loads do is only tested. Such a load gets only the air that a warm one needs (see below) in just two cases:
+  - Its fruit is over 1 °C above its target.
+  - A minute of airing would leave its fruit above its warm limit, and over 0.01 °C above its target.
+- So it's never vented just for airing in a minute that leaves its fruit above its warm limit, unless it's then within 0.01 °C of its target. Any other load is aired even above its warm limit.
 
 **The unit**
 

@@ -66,22 +66,25 @@ pub fn Container.activity(self) -> Activity {
   // The yard's air comes in by the door only once that's open.
   claim (result is :door_open) == (@door is :open)
 
-  // Whatever the yard is like, a warm load that's locked gets just the air that it needs.
-  claim if @door is :locked and @is_plugged_in and @counts_as_warm() {
+  // Whatever the yard is like, a load that's cooled first gets just the air that it needs.
+  claim if @door is not :open and @is_plugged_in and @is_cooled_first() {
     result.vents() == (@climate.air.oxygen < 3 or @climate.air.carbon_dioxide > 16)
       and result.scrubs() == (@climate.air.carbon_dioxide > 15)
   }
 
   // Any other locked load with power is vented and scrubbed just as its gas targets call for,
   // except that it's vented like a warm one if they would freeze it.
-  claim if @door is :locked and @is_plugged_in and not @counts_as_warm() {
+  claim if @door is :locked and @is_plugged_in and not @is_cooled_first() {
     result is :running(_, treatment) and treatment == @treatment_unless_warm()
   }
 
-  // Only a hot load that's being cooled ever has to wait for the vent.
-  claim if @door is :airing and @is_plugged_in and not result.vents() {
-    @climate.fruit > max(@targets.temperature + 1, 20) and @climate.outbreathes_vent()
+  // Any other load that's airing with power is vented, and not scrubbed.
+  claim if @door is :airing and @is_plugged_in and not @is_cooled_first() {
+    result.vents() and not result.scrubs()
   }
+
+  // So only a hot load ever has to wait for the vent.
+  claim if @door is :airing and @is_plugged_in and not result.vents() { @climate.fruit > 20 }
 
   match @door {
     :open => :door_open
@@ -91,10 +94,15 @@ pub fn Container.activity(self) -> Activity {
   }
 }
 
-// This is for a load that's locked.
-spec fn Container.counts_as_warm(self) -> Bool {
-  @climate.fruit > max(@targets.temperature + 1, @climate.load.freezing_limit + 2.5)
-    or @would_overheat(@treatment_unless_warm())
+// This is for a load that's locked or airing.
+spec fn Container.is_cooled_first(self) -> Bool {
+  is_warm = @climate.fruit > max(@targets.temperature + 1, @climate.load.freezing_limit + 2.5)
+  if @door is :airing {
+    @climate.outbreathes_vent()
+      and (is_warm or @would_overheat(Treatment { vents: true, scrubs: false }))
+  } else {
+    is_warm or @would_overheat(@treatment_unless_warm())
+  }
 }
 
 spec fn Container.treatment_unless_warm(self) -> Treatment {

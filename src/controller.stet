@@ -62,13 +62,16 @@ pub fn hold_targets(climate: Climate, targets: Targets) -> Activity {
 
 // Flushes the container with fresh air so that its door can open, and keeps cooling meanwhile.
 pub fn air_out(climate: Climate, targets: Targets) -> Activity {
+  airing = run(climate, targets, Treatment { vents: true, scrubs: false })
+
   // This load is cooled first. Fresh air couldn't open its door yet, and could make it give off
   // more heat than the unit removes.
-  if is_warm(climate, targets) and climate.outbreathes_vent() {
+  if climate.outbreathes_vent()
+      and (is_warm(climate, targets) or overheats(climate, targets, airing)) {
     return save_cooling(climate, targets)
   }
 
-  run(climate, targets, Treatment { vents: true, scrubs: false })
+  airing
 }
 
 // Gives a warm load just the air that it needs.

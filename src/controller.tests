@@ -124,12 +124,46 @@ test "a load that the vent would freeze isn't scrubbed if it would be too warm w
   expect choice(climate, 4, 12.5) == (false, true)
 }
 
-test "a load that's being aired is vented though that leaves it above its warm limit" {
+test "a load that the vent can clear is aired though that leaves it above its warm limit" {
   var climate = fresh_load(each(0.5, 0.9, 6), ambient: 50)
   climate.load.warm_limit = 0.5
   climate.air = Air { oxygen: 4, carbon_dioxide: 12.5 }
   activity = air_out(climate, Targets {})
   expect activity.vents() and climate.after_minute(activity).fruit > 0.5
+}
+
+// A full load that breathes much faster than the vent can clear, in the hottest yard.
+fn fast_breather(fruit: FruitTemperature) -> Climate {
+  load = Load { kilograms: 28_000, warm_limit: 30 }
+  Climate { load, ambient: 50, fruit, air: Air { oxygen: 19, carbon_dioxide: 2 } }
+}
+
+fn fruit_after_airing(climate: Climate, targets: Targets) -> FruitTemperature {
+  climate.after_minute(run(climate, targets, Treatment { vents: true, scrubs: false })).fruit
+}
+
+test "a fast breather is aired in a minute that leaves it at its warm limit, and no warmer" {
+  targets = Targets { temperature: 28.5 }
+  var climate = fast_breather(29)
+  climate.load.warm_limit = fruit_after_airing(climate, targets)
+  expect air_out(climate, targets).vents()
+
+  climate.load.warm_limit -= 0.000001
+  expect not air_out(climate, targets).vents()
+
+  // It still gets the air that it needs.
+  climate.load.warm_limit = 28.5
+  climate.air = Air { oxygen: 2.9, carbon_dioxide: 15.1 }
+  expect air_out(climate, targets).vents() and air_out(climate, targets).scrubs()
+}
+
+test "above its warm limit, a fast breather is aired only within 0.01 °C of its target" {
+  // The unit runs flat out whichever of these targets is set.
+  var climate = fast_breather(29)
+  climate.load.warm_limit = 29
+  edge = fruit_after_airing(climate, Targets { temperature: 29 }) - 0.01
+  expect air_out(climate, Targets { temperature: edge }).vents()
+  expect not air_out(climate, Targets { temperature: edge - 0.000001 }).vents()
 }
 
 test "a warm load goes without fresh air for as long as that's safe" {

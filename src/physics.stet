@@ -89,8 +89,9 @@ fn Climate.supplied_heat(self, supply: Supply) -> Int {
 // carry off in air that's fit to breathe. A tenth too much is cooled away in the hours that airing
 // takes.
 pub fn Climate.outbreathes_vent(self) -> Bool {
-  // The claims about airing call this too, so they wouldn't notice if it left these loads out.
+  // The claims about airing call this too, so they wouldn't notice a slip in it.
   claim if @load.kilograms == 28_000 and 21 <= @fruit <= 50 { result }
+  claim if @fruit <= 20 { not result }
 
   headroom = max_breathable_carbon_dioxide - outside_air.carbon_dioxide
   carried_off = Opening.vent.liters_per_minute * headroom.units / 100
