@@ -7,7 +7,7 @@ None.
 1. The door stays locked until the air inside is fit to breathe, and the air stays fit for as long as the door is open.
 2. Supply air is never commanded below the fruit's freezing limit, however warm the load is.
 3. The trip log has exactly one entry per interval, including those spent unplugged, and an entry never changes. A trip that has ended gains no more.
-4. A load that is unplugged for no longer than its estimate comes to no harm.
+4. A safe load that is unplugged for no longer than its estimate comes to no harm while it's unplugged. If it's locked and has the default limits, and is plugged in within its estimate and left alone, it gets no `too_warm` or `too_cold` alarm afterwards.
 5. A command that the network repeats or delays is never carried out twice, and never undoes one with a higher number.
 6. A command that was answered with OK survives a crash.
 7. The limits that a trip's log shows are those that it was loaded with, for good.

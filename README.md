@@ -75,6 +75,8 @@ Someone may be inside an open container, and one that's airing would vent the ga
 
 **The estimate.** `safe_unplugged` is how many minutes from now the load would stay safe with no power and no further commands. `hazard` is what would harm it next, or is harming it already: `too_warm`, `too_cold`, `low_o2` (under 2%) or `high_co2` (over 18%). With `hazard=none`, it lasts at least the week that the estimate looks ahead.
 
+The estimate covers only the time without power. **A load with close limits may drift past one after `PLUG`,** even if that came in time, since the unit can barely hold it. One that's locked and has the default limits won't.
+
 **The log.** An entry covers the 15 `minutes` up to its `end`, and has the readings at that time. Only an ended trip's last entry can be shorter. `min_supply` is the coldest supply air that was commanded, and `unplugged`, `vented`, `scrubbed` and `open` count minutes. The first line of a `LOG` reply ends with the limits that the trip was loaded with, whether it's running or has ended:
 
     OK #6 container=C1 trip=1 entries=3 freezing_limit=-1.50 warm_limit=5.00
@@ -154,7 +156,7 @@ Here, *locked* means `door=locked`, so it leaves out a door that's airing.
 **The estimate**
 - A safe load that's unplugged and left alone stays safe for every minute of its estimate. Unless that's a full week, it meets the named hazard a minute later. A load that's unsafe already gets 0, and a hazard that it has.
 - After `UNPLUG`, a container that's left alone does just what the estimate foresaw, minute for minute.
-- The proof covers only the time without power. A load that's plugged in again in time can still go on warming past its limit, if the unit can barely hold it (see REVIEWS.md).
+- A safe, locked load with the default limits that's plugged in within its estimate, and left alone, never gets more than 0.01 °C past either limit. So it has no `too_warm` or `too_cold` alarm afterwards, whatever its weight, its yard and its targets. With other limits, the proof covers only the time without power.
 
 **Alarms**
 - Each running trip is checked once a minute. An alarm becomes active just when the table above says, and the check then updates its `first`, `last`, `minutes` and `worst`. Otherwise it's inactive, and they stay as they were.

@@ -168,6 +168,9 @@ pub fn Container.after_minute(self) -> Container {
     not @activity().vents() or not has_safe_air
   }
 
+  // The default limits are far enough apart for the unit to hold any load within them, in any yard.
+  claim if @is_held_within_default_limits() { result.is_held_within_default_limits() }
+
   // The door never opens unless it was asked to, and a request never lapses.
   claim @door.may_become(result.door)
 
@@ -186,9 +189,23 @@ pub fn Container.after_minute(self) -> Container {
   }
 }
 
+// Whether it's locked, has power and the default limits, and is neither too_warm nor too_cold.
+pub spec fn Container.is_held_within_default_limits(self) -> Bool {
+  @door is :locked and @is_plugged_in and @has_default_limits() and -1.51 <= @climate.fruit <= 5.01
+}
+
+// LOAD and SET refuse a target that's outside the limits.
+pub spec fn Container.has_default_limits(self) -> Bool {
+  @climate.load.freezing_limit == -1.5
+    and @climate.load.warm_limit == 5
+    and -1.5 <= @targets.temperature <= 5
+}
+
 // Both the estimate and the yard's time are proved to follow this.
 pub spec fn Container.after_minutes(self, minutes: Int) -> Container {
   claim @door.may_become(result.door) and result.climate.load == @climate.load
+  claim result.targets == @targets
+  claim if @is_held_within_default_limits() { result.is_held_within_default_limits() }
 
   if minutes <= 0 { self } else { @after_minutes(minutes - 1).after_minute() }
 }
@@ -199,6 +216,8 @@ pub fn Container.unplugged(self) -> Container {
 
   Container { ..self, is_plugged_in: false }
 }
+
+pub fn Container.plugged_in(self) -> Container { Container { ..self, is_plugged_in: true } }
 
 pub fn Container.ask_to_open(edit self) { @door = door_on_request(@climate.air) }
 

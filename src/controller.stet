@@ -81,6 +81,14 @@ fn save_cooling(climate: Climate, targets: Targets) -> Activity {
 
 // Gives the air this treatment, with the supply air that suits it.
 pub fn run(climate: Climate, targets: Targets, treatment: Treatment) -> Activity {
+  // The default limits leave the supply air room to make up for any yard and any treatment.
+  claim if climate.load.freezing_limit == -1.5
+      and climate.load.warm_limit == 5
+      and -1.5 <= targets.temperature <= 5
+      and -1.51 <= climate.fruit <= 5.01 {
+    -1.51 <= climate.fruit_after_minute(result) <= 5.01
+  }
+
   :running(choose_supply(climate, targets.temperature, treatment), treatment)
 }
 

@@ -45,6 +45,16 @@ pub fn estimate(container: Container) -> Estimate {
   look_ahead(container, horizon_minutes)
 }
 
+// A safe, locked load with the default limits that's **plugged in within its estimate**, and then
+// left alone, never gets warm or cold enough for an alarm.
+pub proof fn plugging_in_is_in_time(container: Container, minutes_unplugged: Size, minutes: Size) {
+  require is_unharmed(container.climate), container.door is :locked, container.has_default_limits()
+  require minutes_unplugged <= estimate(container).minutes
+
+  spec plugged = unplugged_for(container, minutes_unplugged).plugged_in()
+  claim -1.51 <= plugged.after_minutes(minutes).climate.fruit <= 5.01
+}
+
 fn look_ahead(container: Container, horizon: Size) -> Estimate {
   claim if is_unharmed(container.climate) {
     lasts(container, result.minutes, result.hazard is not none)

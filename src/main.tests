@@ -613,6 +613,27 @@ test "a load that came in too warm counts as safe once it has been cooled" {
   })
 }
 
+test "a load with the default limits that's plugged in at the last minute stays within them" {
+  with_server(() => {
+    tell("LOAD E seq=1 kg=28000 fruit=0 ambient=50")
+    expect fields(ask("UNPLUG E seq=2"), "safe_unplugged") == "3127"
+    tell_all(["ADVANCE 1440", "ADVANCE 2880", "ADVANCE 3127", "PLUG E seq=3"])
+    for day in 3..=5 { tell("ADVANCE {day * 1440}") }
+    expect body("RECORD E trip=1") == "alarm=needs_power active=no first=3008 last=3127 minutes=120"
+  })
+}
+
+test "one with close limits can drift past one after it's plugged in, and then has an alarm" {
+  with_server(() => {
+    tell("LOAD D seq=1 kg=28000 fruit=-0.5 target=-0.5 freezing_limit=-1 warm_limit=0 ambient=25")
+    expect fields(ask("UNPLUG D seq=2"), "safe_unplugged") == "500"
+    tell_all(["ADVANCE 450", "PLUG D seq=3"])
+    for day in 1..=3 { tell("ADVANCE {day * 1440}") }
+    expect body("RECORD D trip=1").lines()[0]
+      == "alarm=too_warm active=no first=1226 last=3098 minutes=1873 worst=0.02"
+  })
+}
+
 // ## Alarms
 
 fn tell_all(requests: [Str]) {

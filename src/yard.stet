@@ -140,7 +140,7 @@ pub fn Yard.carry_out(edit self, id: ContainerId, order: Order) {
     }
     :set(settings) => @edit_container(id, container => container.set(settings))
     :unplug => @edit_container(id, container => { container = container.unplugged() })
-    :plug => @edit_container(id, container => { container.is_plugged_in = true })
+    :plug => @edit_container(id, container => { container = container.plugged_in() })
     :open => @edit_container(id, container => container.ask_to_open())
     :close => @edit_container(id, container => container.close())
     :end => @end_trip(id)
