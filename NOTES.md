@@ -29,7 +29,7 @@ None.
 - A load is unsafe when its fruit is above its warm limit or below its freezing limit, or has under 2% oxygen or over 18% carbon dioxide.
 - The server listens on loopback only.
 - `END` doesn't wait for the door, since most containers leave the yard sealed.
-- A refusal isn't final. A command that was refused as early is still one that the client sent, under that number, so a delayed copy of it is carried out if that number is next. So is a copy of a `LOAD` that was refused as `full`, once there's room, and a copy of an `ACK` that was refused as `range`, once the yard has reached its minute.
+- A refusal isn't final. A command that was refused as early is still one that the client sent, under that number, so a delayed copy of it is carried out if that number is next. So is a copy of a `LOAD` that was refused as `full`, once there's room.
 - The yard's time stands still while the server is down or can't save, and runs slower if the machine can't keep up. No minute is skipped.
 - The simulation moves in whole minutes, so a container that's unplugged and plugged in again within one logs no unplugged time.
 - A load counts as warm when its fruit is both over 1 °C above its target and over 2.5 °C above its freezing limit. A locked load also counts as warm in any minute in which holding its gas targets would leave its fruit both above its warm limit and over 0.01 °C above its target. That's judged without any venting that rule 16 holds back.

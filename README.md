@@ -54,6 +54,8 @@ A request is one datagram of text, of up to 1,400 bytes, which begins with `#` a
 
 `seq` numbers each container's commands from 1, across all of its trips, and the status shows the last one used. A command is answered with the status once it's on disk. If no reply comes, send the same request again, which is always safe. A refused command doesn't use up its number, so a delayed copy of one that was sent too early can still be carried out. To avoid that, wait for a command's OK before you send the next number.
 
+**A refused `ADVANCE` or `ACK` isn't final either.** A delayed copy is carried out if its minute is in range by then. So a mistyped `ADVANCE` can age the yard by up to a day after it has been corrected, and a mistyped `ACK` can cover alarms that nobody has seen.
+
 **`END` tells nobody that the air is fit.** It doesn't wait for the door, so only `door=open` says that it's safe to go in. `LOAD` stands for a container that has been aired and packed afresh, which is why it starts with fresh air.
 
 | Field | Meaning | Range | Default |
@@ -69,6 +71,8 @@ A request is one datagram of text, of up to 1,400 bytes, which begins with `#` a
 
 All but `kg` may have two decimal places.
 
+**Gas targets can hold a load at its warm limit, leaving no time for a move.** That raises no alarm while it has power, so read `safe_unplugged` before you send `UNPLUG`.
+
 **Gassing.** `GAS` needs both `o2`, from 3 to 20, and `co2`, from 0 to 15. They may have two decimal places, and come to 21 at most. The targets stay as they were, and the fruit and the unit go on from the new air. The reply has the new estimate, the next log entry has the readings at its end, and alarms see the new air at their next check.
 
 Someone may be inside an open container, and one that's airing would vent the gas away. So **`GAS` is refused as `door_open` while the door is airing or open,** unless the mix is fit to breathe (at least 19.5% oxygen and at most 0.5% carbon dioxide). Send `CLOSE` first. A door that's airing opens at once on such a mix.
@@ -77,7 +81,7 @@ Someone may be inside an open container, and one that's airing would vent the ga
 
 The estimate covers only the time without power. **A load with close limits may drift past one after `PLUG`,** even if that came in time, since the unit can barely hold it. One that's locked and has the default limits won't.
 
-**The log.** An entry covers the 15 `minutes` up to its `end`, and has the readings at that time. Only an ended trip's last entry can be shorter. `min_supply` is the coldest supply air that was commanded, and `unplugged`, `vented`, `scrubbed` and `open` count minutes. The first line of a `LOG` reply ends with the limits that the trip was loaded with, whether it's running or has ended:
+**The log.** An entry covers the 15 `minutes` up to its `end`, and has the readings at that time. Only an ended trip's last entry can be shorter. `min_supply` is the coldest supply air that was commanded, and `unplugged`, `vented`, `scrubbed` and `open` count minutes. **A door that's opened and shut within one minute logs no open time.** The first line of a `LOG` reply ends with the limits that the trip was loaded with, whether it's running or has ended:
 
     OK #6 container=C1 trip=1 entries=3 freezing_limit=-1.50 warm_limit=5.00
 
@@ -111,6 +115,8 @@ An alarm is *past* if it isn't active and its `last` is later than `acked`. `ALA
 For an `ACK`'s `upto`, use the `now` of the reply that was read, so that it covers only what has been seen.
 
 **Errors.** src/rejection.stet explains each reason, and none of those changes anything. There's also `down`, when the disk has failed and the request may or may not have been carried out, so send it again.
+
+**Saved data that's cut short from outside after a crash may open without its last commands,** even confirmed ones. The server can't tell that from a write that the crash interrupted.
 
 ## How it's built
 
