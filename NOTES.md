@@ -1,7 +1,7 @@
 # Notes
 
 ## Open questions
-None.
+- **Should the freezing limit come before airing too?** Rule 16 covers only a locked load, so one that's asked to open is vented even if that freezes it. After `LOAD B seq=1 kg=1000 fruit=0 warm_limit=0 freezing_limit=-1 ambient=-20`, `GAS B seq=2 o2=5 co2=12` and `OPEN B seq=3`, it's `too_cold` from minute 47, and at -1.36 °C when its door opens at 85. Holding the vent back would keep the door shut for longer.
 
 ## Rules that must always hold
 1. The door stays locked until the air inside is fit to breathe, and the air stays fit for as long as the door is open.

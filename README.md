@@ -79,7 +79,7 @@ Someone may be inside an open container, and one that's airing would vent the ga
 
 **The estimate.** `safe_unplugged` is how many minutes from now the load would stay safe with no power and no further commands. `hazard` is what would harm it next, or is harming it already: `too_warm`, `too_cold`, `low_o2` (under 2%) or `high_co2` (over 18%). With `hazard=none`, it lasts at least the week that the estimate looks ahead.
 
-The estimate covers only the time without power. **A load with close limits may drift past one after `PLUG`,** even if that came in time, since the unit can barely hold it. One that's locked and has the default limits won't.
+The estimate covers only the time without power. **A load with close limits may drift past one after `PLUG`,** even if that came in time, since the unit can barely hold it. A safe, locked load with the default limits won't, if it's plugged in within its estimate and left alone.
 
 **The log.** An entry covers the 15 `minutes` up to its `end`, and has the readings at that time. Only an ended trip's last entry can be shorter. `min_supply` is the coldest supply air that was commanded, and `unplugged`, `vented`, `scrubbed` and `open` count minutes. **A door that's opened and shut within one minute logs no open time.** The first line of a `LOG` reply ends with the limits that the trip was loaded with, whether it's running or has ended:
 
