@@ -1,26 +1,20 @@
 # Notes
 
-## Open questions
-- **Should the freezing limit come before airing too?** Rule 16 covers only a locked load, so one that's asked to open is vented even if that freezes it. After `LOAD B seq=1 kg=1000 fruit=0 warm_limit=0 freezing_limit=-1 ambient=-20`, `GAS B seq=2 o2=5 co2=12` and `OPEN B seq=3`, it's `too_cold` from minute 47, and at -1.36 °C when its door opens at 85. Holding the vent back would keep the door shut for longer.
-
 ## Rules that must always hold
-1. The door stays locked until the air inside is fit to breathe, and the air stays fit for as long as the door is open.
+1. The door stays locked until the air inside is fit to breathe, and the air stays fit for as long as the door is open. No `GAS` puts unfit air behind a door that's airing or open.
 2. Supply air is never commanded below the fruit's freezing limit, however warm the load is.
 3. The trip log has exactly one entry per interval, including those spent unplugged, and an entry never changes. A trip that has ended gains no more.
 4. A safe load that is unplugged for no longer than its estimate comes to no harm while it's unplugged. If it's locked and has the default limits, and is plugged in within its estimate and left alone, it gets no `too_warm` or `too_cold` alarm afterwards.
 5. A command that the network repeats or delays is never carried out twice, and never undoes one with a higher number.
 6. A command that was answered with OK survives a crash.
 7. The limits that a trip's log shows are those that it was loaded with, for good.
-8. A locked load is never vented or scrubbed just for a gas target in a minute that leaves its fruit above its warm limit, unless it's within 0.01 °C of its target.
+8. A load's temperature limits come before air that it doesn't need. Unless a minute leaves its fruit within 0.01 °C of its target:
+   - A locked load is never vented or scrubbed just for a gas target in a minute that leaves its fruit above its warm limit.
+   - In a yard below its freezing limit, a locked load is never vented just for a gas target in a minute that leaves its fruit below that limit.
+   - A load that breathes much faster than the vent can clear is never vented just for airing in a minute that leaves its fruit above its warm limit.
 9. A load with power never suffocates.
 10. No alarm is lost. Its trip stays listed until the alarm is no longer active and an `ACK` has covered its last minute, whatever commands, delayed copies or crashes come between.
 11. A load that's left unplugged has `needs_power` for the two hours before it's harmed, or from its next check if it hasn't that long.
-12. Alarms only watch. Neither a check nor an `ACK` changes a container, its log or its `seq`.
-13. However often the network repeats or delays a `GAS`, the load is gassed once at most.
-14. `GAS` never changes the fruit's temperature, a log entry, an alarm record or another container.
-15. No `GAS` puts unfit air behind a door that's airing or open.
-16. In a yard below its freezing limit, a locked load is never vented just for a gas target in a minute that leaves its fruit below that limit, unless it's within 0.01 °C of its target.
-17. A load that breathes much faster than the vent can clear is never vented just for airing in a minute that leaves its fruit above its warm limit, unless it's within 0.01 °C of its target.
 
 ## Other rules that a user would notice
 - Air is fit to breathe when it has at least 19.5% oxygen and at most 0.5% carbon dioxide.
@@ -32,7 +26,7 @@
 - A refusal isn't final. A command that was refused as early is still one that the client sent, under that number, so a delayed copy of it is carried out if that number is next. So is a copy of a `LOAD` that was refused as `full`, once there's room.
 - The yard's time stands still while the server is down or can't save, and runs slower if the machine can't keep up. No minute is skipped.
 - The simulation moves in whole minutes, so a container that's unplugged and plugged in again within one logs no unplugged time.
-- A load counts as warm when its fruit is both over 1 °C above its target and over 2.5 °C above its freezing limit. A locked load also counts as warm in any minute in which holding its gas targets would leave its fruit both above its warm limit and over 0.01 °C above its target. That's judged without any venting that rule 16 holds back.
+- A load counts as warm when its fruit is both over 1 °C above its target and over 2.5 °C above its freezing limit. A locked load also counts as warm in any minute in which holding its gas targets would leave its fruit both above its warm limit and over 0.01 °C above its target. That's judged without any venting that would freeze it.
 - While a load counts as warm, carbon dioxide may rise to 15% and oxygen may fall to 3%, whatever their targets and however cold the yard is.
 - The vent helps the scrubber once carbon dioxide is more than one point too high. So a target that's too low for the scrubber alone is held only to within a point.
 - In a hot yard, or with a target near the freezing limit, the fruit may settle above its target, since supply air can't go below the freezing limit.

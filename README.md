@@ -73,6 +73,8 @@ All but `kg` may have two decimal places.
 
 **Gas targets can hold a load at its warm limit, leaving no time for a move.** That raises no alarm while it has power, so read `safe_unplugged` before you send `UNPLUG`.
 
+**Airing can freeze a small load with close limits.** In a freezing yard, the vent runs for a door that was asked to open even if that takes the fruit below its freezing limit.
+
 **Gassing.** `GAS` needs both `o2`, from 3 to 20, and `co2`, from 0 to 15. They may have two decimal places, and come to 21 at most. The targets stay as they were, and the fruit and the unit go on from the new air. The reply has the new estimate, the next log entry has the readings at its end, and alarms see the new air at their next check.
 
 Someone may be inside an open container, and one that's airing would vent the gas away. So **`GAS` is refused as `door_open` while the door is airing or open,** unless the mix is fit to breathe (at least 19.5% oxygen and at most 0.5% carbon dioxide). Send `CLOSE` first. A door that's airing opens at once on such a mix.
