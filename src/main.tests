@@ -44,6 +44,18 @@ test "a reply repeats its request's tag" {
   })
 }
 
+test "a verb that lacks its words is a syntax error, and any other first word is unknown" {
+  with_server(() => {
+    for verb in "ADVANCE STATUS LOG LOAD SET UNPLUG PLUG OPEN CLOSE GAS END RECORD ACK".words() {
+      expect ask(verb) == "ERR syntax"
+    }
+
+    expect ask("TIME 5") == "ERR syntax"
+    expect ask("time") == "ERR unknown"
+    expect exchange("yard", "#t") == "ERR #t unknown\n"
+  })
+}
+
 test "a datagram that isn't a request gets no reply" {
   with_server(() => {
     expect exchange("yard", "ERR #a unknown\n") == ""
@@ -184,6 +196,15 @@ test "gas targets don't hold fruit above its warm limit, but get the cooling tha
   })
 }
 
+test "gas targets can leave a load no time for a move, which raises no alarm while it has power" {
+  with_server(() => {
+    tell("LOAD A seq=1 kg=28000 fruit=0 warm_limit=0.5 ambient=35 target_o2=20 target_co2=0.5")
+    tell_all(["ADVANCE 1440", "ADVANCE 2880", "ADVANCE 4320"])
+    expect fields(ask("STATUS A"), "fruit power safe_unplugged") == "0.50 on 0"
+    expect ask("ALARMS") == "OK now=4320 listed=0"
+  })
+}
+
 test "gas targets don't vent fruit below its freezing limit, but get the heat that's to spare" {
   with_server(() => {
     tell("LOAD B seq=1 kg=1000 fruit=0 warm_limit=0 freezing_limit=-1 ambient=-20 target_o2=20")
@@ -258,6 +279,25 @@ test "a repeated command is confirmed again, and a late or early one is refused"
     expect ask("UNPLUG C1 seq=2") == "ERR out_of_order"
     expect ask("UNPLUG C1 seq=3") == "ERR out_of_order"
     expect fields(ask("STATUS C1"), "seq power") == "3 on"
+  })
+}
+
+test "a repeat has to give the same values, but may write them differently" {
+  with_server(() => {
+    tell_all(["LOAD A seq=1 kg=100 fruit=0", "SET A seq=2 target=1 ambient=30"])
+    tell("SET A ambient=30.00 target=1.0 seq=2")
+    expect ask("SET A seq=2 target=1") == "ERR out_of_order"
+    expect fields(ask("SET A seq=3"), "seq target ambient") == "3 1.00 30.00"
+  })
+}
+
+test "a LOAD is checked for its ranges, then its number, then its target, then its container" {
+  with_server(() => {
+    tell("LOAD A seq=1 kg=100 fruit=0")
+    expect ask("LOAD A seq=3 kg=0 fruit=0 target=6") == "ERR range"
+    expect ask("LOAD A seq=3 kg=100 fruit=0 target=6") == "ERR out_of_order"
+    expect ask("LOAD A seq=2 kg=100 fruit=0 target=6") == "ERR unsafe_target"
+    expect ask("LOAD A seq=2 kg=100 fruit=0") == "ERR loaded"
   })
 }
 
@@ -374,6 +414,18 @@ test "a load that the vent can clear is aired at once, though it's above its war
   })
 }
 
+test "airing can freeze a small load with close limits, which then has an alarm" {
+  with_server(() => {
+    tell("LOAD B seq=1 kg=1000 fruit=0 warm_limit=0 freezing_limit=-1 ambient=-20")
+    tell_all(["GAS B seq=2 o2=5 co2=12", "OPEN B seq=3", "ADVANCE 84"])
+    expect fields(ask("STATUS B"), "door vent") == "airing on"
+    tell("ADVANCE 85")
+    expect fields(ask("STATUS B"), "door") == "open"
+    expect body("RECORD B trip=1")
+      == "alarm=too_cold active=yes first=47 last=85 minutes=39 worst=-1.36"
+  })
+}
+
 test "a request to open outlasts other commands and a power failure" {
   with_server(() => {
     for request in ["LOAD C1 seq=1 kg=20000 fruit=0", "ADVANCE 600", "OPEN C1 seq=2"] {
@@ -479,6 +531,15 @@ test "a container that's plugged in again within the minute logs no unplugged ti
 
     tell("ADVANCE 15")
     expect entries(ask("STATUS C1"), "minutes unplugged") == ["15 0"]
+  })
+}
+
+test "a door that's opened and shut within the minute logs no open time" {
+  with_server(() => {
+    tell("LOAD A seq=1 kg=20000 fruit=0")
+    expect fields(ask("OPEN A seq=2"), "door") == "open"
+    tell_all(["CLOSE A seq=3", "ADVANCE 15"])
+    expect entries(ask("STATUS A"), "minutes open") == ["15 0"]
   })
 }
 
@@ -768,6 +829,21 @@ test "an ACK only ever raises what's been seen, and uses up no number" {
     }
 
     expect ask("STATUS C1") == status
+  })
+}
+
+test "a copy of a refused ADVANCE or ACK is carried out once its minute is in range" {
+  with_server(() => {
+    tell_all(["LOAD A seq=1 kg=20000 fruit=4 ambient=28", "UNPLUG A seq=2"])
+    expect ask("ADVANCE 1500") == "ERR range"
+    tell("ADVANCE 150")
+    expect ask("ACK A trip=1 upto=1500") == "ERR range"
+
+    expect ask("ADVANCE 1500") == "OK now=1500"
+    tell("END A seq=3")
+    expect body("ALARMS") == "container=A trip=1 active=none past=too_warm,needs_power"
+    tell("ACK A trip=1 upto=1500")
+    expect ask("ALARMS") == "OK now=1500 listed=0"
   })
 }
 

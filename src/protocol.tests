@@ -28,6 +28,19 @@ test "a number that's out of range is refused" {
   expect parse("LOAD C1 seq=1 fruit=0 {fields}") fails :range
 }
 
+test "a number that's out of range is reported before a bad id, or a field that's left over" {
+  request = each(
+    "LOG C_1 trip=1 after=-1 upto=1",
+    "RECORD C_1 trip=-1 upto=1",
+    "ACK C_1 trip=1 upto=-1 after=1",
+    "ALARMS after=C_1 trip=-1 upto=1",
+    "SET C_1 seq=2 ambient=51 upto=1",
+  )
+  expect parse(request) fails :range
+}
+
+expect parse("ADVANCE -1 5") fails :syntax
+
 test "no datagram makes the parser panic" (datagram: List<u8>, text: Text) {
   _ = split_tag(datagram)
   _ = parse(text) catch _ {}
