@@ -71,5 +71,3 @@ spec fn Yard.records_minute_of(self, id: ContainerId, trip: Trip) -> Bool {
     and later.is_read_by(entry)
     and later.tally == Tally {}
 }
-
-spec fn Yard.trip_count(self, id: ContainerId) -> Int { @histories.row(id)?.trip_count else 0 }
