@@ -10,7 +10,7 @@ pub spec fn Yard.logged_limits(self, id: ContainerId, number: Int) -> Limits? {
 }
 
 // Each trip that had begun shows what it showed before, and a new one shows what its LOAD gave.
-spec fn Yard.keeps_limits_since(self, earlier: Yard) -> Bool {
+spec fn Yard.keeps_logged_limits_since(self, earlier: Yard) -> Bool {
   earlier_trips_are_kept = every id: ContainerId {
     every number: Int {
       if number <= earlier.trip_count(id) {

@@ -20,14 +20,14 @@ pub Yard is saved_state.Stored {
     proved require kept_limits
 
     // **A trip's limits** are those that it was loaded with, for good.
-    proved require after.keeps_limits_since(before)
+    proved require after.keeps_logged_limits_since(before)
 
     // **The trip log** has exactly one entry per interval, and a trip ends with all of them.
     proved require if before.logs_are_exact() { after.logs_are_exact() }
     proved require if before.logs_are_exact() { after.continues_trips_of(before) }
 
     // **Supply air** is never logged below the freezing limit of the trip's load.
-    proved require after.stays_within_limits_since(before)
+    proved require after.logs_no_freezing_supply_since(before)
 
     // **The door** is unlocked only by OPEN, which stands until CLOSE or END.
     proved require after.doors_wait_for_orders_since(before)

@@ -4,14 +4,14 @@ part of yard
 pub fn Yard.advance(edit self, minutes: Size) {
   claim @now == old @now + minutes
   claim @has_only_aged_since(old self)
-  claim @stays_within_limits_since(old self)
+  claim @logs_no_freezing_supply_since(old self)
   claim @keeps_alarms_since(old self)
   claim if (old self).alarms_are_sound() { @has_records_after_minutes(old self, minutes) }
 
   for done in 0..minutes {
     invariant @now == old @now + done
     invariant @has_only_aged_since(old self)
-    invariant @stays_within_limits_since(old self)
+    invariant @logs_no_freezing_supply_since(old self)
     invariant @keeps_alarms_since(old self)
     invariant if (old self).alarms_are_sound() { @has_records_after_minutes(old self, done) }
 
@@ -25,7 +25,7 @@ pub fn Yard.advance(edit self, minutes: Size) {
 fn Yard.pass_minute(edit self) {
   claim @now == old @now + 1
   claim @has_only_aged_since(old self)
-  claim @stays_within_limits_since(old self)
+  claim @logs_no_freezing_supply_since(old self)
   claim if (old self).logs_are_exact() { @logs_are_exact() }
   claim every id: ContainerId {
     if (old @trips).row(id) is some(trip) { @records_minute_of(id, trip) }
@@ -55,7 +55,7 @@ fn Yard.pass_minute(edit self) {
   ids = @trips.all().keys()
   for done, id in ids {
     invariant identical(@histories, old @histories) and @extends_logs_of(old self)
-    invariant @stays_within_limits_since(old self)
+    invariant @logs_no_freezing_supply_since(old self)
 
     // The trips that are still to be run are a minute behind.
     invariant every each: ContainerId {
