@@ -37,6 +37,17 @@ spec fn Yard.keeps_alarms_since(self, earlier: Yard) -> Bool {
   }
 }
 
+// Each unplugged load that's harmed, or within two hours of it, has needs_power and is listed.
+spec fn Yard.lists_loads_that_need_power(self) -> Bool {
+  every id: ContainerId {
+    if @trips.row(id) is some(trip)
+        and not trip.container.is_plugged_in
+        and endurance.is_harmed_within_two_hours(trip.container) {
+      trip.watch.record.is_active(:needs_power) and @listed.row((id, trip.number)) is not none
+    }
+  }
+}
+
 // ## What each kind of change does to the records
 
 // END makes its trip's alarms inactive, and LOAD begins a blank record. No command does more.

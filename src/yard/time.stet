@@ -1,10 +1,12 @@
-// Takes every running trip through the minutes that pass.
+// Takes every running trip through the minutes that pass. time_rule.stet says what that's proved to
+// do.
 part of yard
 
 pub fn Yard.advance(edit self, minutes: Size) {
   claim @now == old @now + minutes
   claim @has_only_aged_since(old self)
   claim @logs_no_freezing_supply_since(old self)
+  claim if (old self).logs_are_exact() { @logs_are_exact() }
   claim @keeps_alarms_since(old self)
   claim if (old self).alarms_are_sound() { @has_records_after_minutes(old self, minutes) }
 
@@ -27,66 +29,20 @@ fn Yard.pass_minute(edit self) {
   claim @has_only_aged_since(old self)
   claim @logs_no_freezing_supply_since(old self)
   claim if (old self).logs_are_exact() { @logs_are_exact() }
-  claim every id: ContainerId {
-    if (old @trips).row(id) is some(trip) { @records_minute_of(id, trip) }
-  }
-
   claim @keeps_alarms_since(old self)
 
-  // Every running trip is checked, once.
-  claim if (old self).alarms_are_sound() {
-    every id: ContainerId {
-      if (old @trips).row(id) is some(trip) { @has_checked(id, trip) }
-    }
-  }
+  // Every running trip has its minute recorded, and is checked once.
+  claim @has_run_trips_of(old self)
 
   // **A load that's left unplugged** is listed as needing power for two hours before it's harmed.
-  claim if (old self).alarms_are_sound() {
-    every id: ContainerId {
-      if @trips.row(id) is some(trip)
-          and not trip.container.is_plugged_in
-          and endurance.is_harmed_within_two_hours(trip.container) {
-        trip.watch.record.is_active(:needs_power) and @listed.row((id, trip.number)) is not none
-      }
-    }
-  }
+  claim if (old self).alarms_are_sound() { @lists_loads_that_need_power() }
 
   @now += 1
   ids = @trips.all().keys()
   for done, id in ids {
     invariant identical(@histories, old @histories) and @extends_logs_of(old self)
-    invariant @logs_no_freezing_supply_since(old self)
-
-    // The trips that are still to be run are a minute behind.
-    invariant every each: ContainerId {
-      @has_aged(old self, each, if ids[done..].has(each) { 0 } else { 1 })
-    }
-
-    invariant if (old self).logs_are_exact() {
-      every each: ContainerId {
-        @log_is_exact(each, if ids[done..].has(each) { @now - 1 } else { @now })
-      }
-    }
-
-    // The others have had their minute recorded.
-    invariant every each: ContainerId {
-      if (old @trips).row(each) is some(trip) {
-        if ids[done..].has(each) {
-          @trips.row(each) == trip
-        } else {
-          @records_minute_of(each, trip)
-        }
-      }
-    }
-
-    invariant @keeps_alarms_since(old self)
-    invariant if (old self).alarms_are_sound() {
-      every each: ContainerId {
-        if (old @trips).row(each) is some(trip) and not ids[done..].has(each) {
-          @has_checked(each, trip)
-        }
-      }
-    }
+    invariant @logs_no_freezing_supply_since(old self) and @keeps_alarms_since(old self)
+    invariant @is_partway_through_minute(old self, waiting: ids[done..])
 
     @run_trip(id)
   }
