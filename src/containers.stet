@@ -17,11 +17,6 @@ pub type Door =
   | airing  // It has been asked to open, and stays locked until the air is fit to breathe.
   | open
 
-// What time alone can do to a door.
-spec fn Door.may_become(self, later: Door) -> Bool {
-  later == self or (self is :airing and later is :open)
-}
-
 pub type Container {
   pub readonly climate: Climate,
   pub readonly targets: Targets = Targets {},
@@ -68,14 +63,13 @@ pub fn Container.activity(self) -> Activity {
 
   // Whatever the yard is like, a load that's cooled first gets just the air that it needs.
   claim if @door is not :open and @is_plugged_in and @is_cooled_first() {
-    result.vents() == (@climate.air.oxygen < 3 or @climate.air.carbon_dioxide > 16)
-      and result.scrubs() == (@climate.air.carbon_dioxide > 15)
+    result.vents() == @needs_vent() and result.scrubs() == @needs_scrubber()
   }
 
   // Any other locked load with power is vented and scrubbed just as its gas targets call for,
-  // except that it's vented like a warm one if they would freeze it.
+  // except that it's vented only as it needs if they would freeze it.
   claim if @door is :locked and @is_plugged_in and not @is_cooled_first() {
-    result is :running(_, treatment) and treatment == @treatment_unless_warm()
+    result is :running(_, treatment) and treatment == @treatment_short_of_freezing()
   }
 
   // Any other load that's airing with power is vented, and not scrubbed.
@@ -83,7 +77,7 @@ pub fn Container.activity(self) -> Activity {
     result.vents() and not result.scrubs()
   }
 
-  // So only a hot load ever has to wait for the vent.
+  // So only fruit that's above 20 °C ever has to wait for the vent.
   claim if @door is :airing and @is_plugged_in and not result.vents() { @climate.fruit > 20 }
 
   match @door {
@@ -92,46 +86,6 @@ pub fn Container.activity(self) -> Activity {
     :locked => controller.hold_targets(@climate, @targets)
     :airing => controller.air_out(@climate, @targets)
   }
-}
-
-// This is for a load that's locked or airing.
-spec fn Container.is_cooled_first(self) -> Bool {
-  is_warm = @climate.fruit > max(@targets.temperature + 1, @climate.load.freezing_limit + 2.5)
-  if @door is :airing {
-    @climate.outbreathes_vent()
-      and (is_warm or @would_overheat(Treatment { vents: true, scrubs: false }))
-  } else {
-    is_warm or @would_overheat(@treatment_unless_warm())
-  }
-}
-
-spec fn Container.treatment_unless_warm(self) -> Treatment {
-  wanted = @treatment_for_gas_targets()
-  needs_vent = @climate.air.oxygen < 3 or @climate.air.carbon_dioxide > 16
-  if @would_freeze(wanted) {
-    Treatment { vents: needs_vent, scrubs: wanted.scrubs }
-  } else {
-    wanted
-  }
-}
-
-spec fn Container.treatment_for_gas_targets(self) -> Treatment {
-  Air { oxygen, carbon_dioxide } = @climate.air
-  Treatment {
-    vents: oxygen < @targets.oxygen or carbon_dioxide > @targets.carbon_dioxide + 1,
-    scrubs: carbon_dioxide > @targets.carbon_dioxide,
-  }
-}
-
-spec fn Container.would_overheat(self, treatment: Treatment) -> Bool {
-  @climate.after_minute(controller.run(@climate, @targets, treatment)).fruit
-    > max(@climate.load.warm_limit, @targets.temperature + 0.01)
-}
-
-spec fn Container.would_freeze(self, treatment: Treatment) -> Bool {
-  fruit = @climate.after_minute(controller.run(@climate, @targets, treatment)).fruit
-  limit = @climate.load.freezing_limit
-  @climate.ambient < limit and fruit < limit and fruit < @targets.temperature - 0.01
 }
 
 pub fn Container.after_minute(self) -> Container {
@@ -145,18 +99,17 @@ pub fn Container.after_minute(self) -> Container {
     result.climate.air.carbon_dioxide <= 18
   }
 
-  // Nor does fresh air that it could do without ever stop a hot load from cooling.
-  spec is_hot = @climate.fruit > max(@targets.temperature + 1, 10)
-  spec has_safe_air = @climate.air.oxygen >= 3 and @climate.air.carbon_dioxide <= 16
-  claim if is_hot and has_safe_air and @activity().vents() { result.climate.fruit < @climate.fruit }
+  // Nor does fresh air that it could do without ever stop a warm load above 10 °C from cooling.
+  claim if @is_warm() and @climate.fruit > 10 and @is_vented_without_need() {
+    result.climate.fruit < @climate.fruit
+  }
 
   // **The warm limit** comes before the gas targets. In a minute that leaves a locked load too
   // warm, it's vented or scrubbed only if it needs that, unless it's all but at its target.
   // It comes before airing too, if the load breathes too fast for that to open its door.
   claim if (@door is :locked or @climate.outbreathes_vent())
       and result.climate.fruit > max(@climate.load.warm_limit, @targets.temperature + 0.01) {
-    (not @activity().vents() or not has_safe_air)
-      and (not @activity().scrubs() or @climate.air.carbon_dioxide > 15)
+    not @is_vented_without_need() and not @is_scrubbed_without_need()
   }
 
   // **The freezing limit** comes before the gas targets too, in a yard that's colder than it. In a
@@ -165,7 +118,7 @@ pub fn Container.after_minute(self) -> Container {
   claim if @door is :locked
       and @climate.ambient < limit
       and result.climate.fruit < min(limit, @targets.temperature - 0.01) {
-    not @activity().vents() or not has_safe_air
+    not @is_vented_without_need()
   }
 
   // The default limits are far enough apart for the unit to hold any load within them, in any yard.
@@ -187,27 +140,6 @@ pub fn Container.after_minute(self) -> Container {
     climate,
     door: if @door is :airing { door_on_request(climate.air) } else { @door },
   }
-}
-
-// Whether it's locked, has power and the default limits, and is neither too_warm nor too_cold.
-pub spec fn Container.is_held_within_default_limits(self) -> Bool {
-  @door is :locked and @is_plugged_in and @has_default_limits() and -1.51 <= @climate.fruit <= 5.01
-}
-
-// LOAD and SET refuse a target that's outside the limits.
-pub spec fn Container.has_default_limits(self) -> Bool {
-  @climate.load.freezing_limit == -1.5
-    and @climate.load.warm_limit == 5
-    and -1.5 <= @targets.temperature <= 5
-}
-
-// Both the estimate and the yard's time are proved to follow this.
-pub spec fn Container.after_minutes(self, minutes: Int) -> Container {
-  claim @door.may_become(result.door) and result.climate.load == @climate.load
-  claim result.targets == @targets
-  claim if @is_held_within_default_limits() { result.is_held_within_default_limits() }
-
-  if minutes <= 0 { self } else { @after_minutes(minutes - 1).after_minute() }
 }
 
 pub fn Container.unplugged(self) -> Container {
@@ -251,4 +183,88 @@ pub fn Container.set(edit self, settings: Settings) {
   if settings.oxygen is some(oxygen) { @targets.oxygen = oxygen }
   if settings.carbon_dioxide is some(carbon_dioxide) { @targets.carbon_dioxide = carbon_dioxide }
   if settings.ambient is some(ambient) { @climate.ambient = ambient }
+}
+
+// ## What the claims mean
+
+// The air that a load needs, whatever its targets. These levels are short of those that harm it.
+spec fn Container.needs_vent(self) -> Bool {
+  @climate.air.oxygen < 3 or @climate.air.carbon_dioxide > 16
+}
+
+spec fn Container.needs_scrubber(self) -> Bool { @climate.air.carbon_dioxide > 15 }
+
+spec fn Container.is_vented_without_need(self) -> Bool { @activity().vents() and not @needs_vent() }
+
+spec fn Container.is_scrubbed_without_need(self) -> Bool {
+  @activity().scrubs() and not @needs_scrubber()
+}
+
+// A load is warm while it still has some way to cool. That has nothing to do with its warm limit.
+spec fn Container.is_warm(self) -> Bool {
+  @climate.fruit > max(@targets.temperature + 1, @climate.load.freezing_limit + 2.5)
+}
+
+// A load that's cooled first gets only the air that it needs. Being warm is one reason, and the
+// other is that more air would overheat it. This is for a load that's locked or airing.
+spec fn Container.is_cooled_first(self) -> Bool {
+  if @door is :airing {
+    @climate.outbreathes_vent()
+      and (@is_warm() or @would_overheat(Treatment { vents: true, scrubs: false }))
+  } else {
+    @is_warm() or @would_overheat(@treatment_short_of_freezing())
+  }
+}
+
+// What the gas targets call for, but with only the venting that's needed if they'd freeze the load.
+spec fn Container.treatment_short_of_freezing(self) -> Treatment {
+  wanted = @treatment_for_gas_targets()
+  if @would_freeze(wanted) { Treatment { ..wanted, vents: @needs_vent() } } else { wanted }
+}
+
+spec fn Container.treatment_for_gas_targets(self) -> Treatment {
+  Air { oxygen, carbon_dioxide } = @climate.air
+  Treatment {
+    vents: oxygen < @targets.oxygen or carbon_dioxide > @targets.carbon_dioxide + 1,
+    scrubs: carbon_dioxide > @targets.carbon_dioxide,
+  }
+}
+
+// Whether a minute of this would leave the fruit above its warm limit, and off its target.
+spec fn Container.would_overheat(self, treatment: Treatment) -> Bool {
+  @climate.after_minute(controller.run(@climate, @targets, treatment)).fruit
+    > max(@climate.load.warm_limit, @targets.temperature + 0.01)
+}
+
+// Whether it would leave the fruit below its freezing limit and off its target, in a freezing yard.
+spec fn Container.would_freeze(self, treatment: Treatment) -> Bool {
+  fruit = @climate.after_minute(controller.run(@climate, @targets, treatment)).fruit
+  limit = @climate.load.freezing_limit
+  @climate.ambient < limit and fruit < limit and fruit < @targets.temperature - 0.01
+}
+
+// Whether it's locked, has power and the default limits, and is neither too_warm nor too_cold.
+pub spec fn Container.is_held_within_default_limits(self) -> Bool {
+  @door is :locked and @is_plugged_in and @has_default_limits() and -1.51 <= @climate.fruit <= 5.01
+}
+
+// LOAD and SET refuse a target that's outside the limits.
+pub spec fn Container.has_default_limits(self) -> Bool {
+  @climate.load.freezing_limit == -1.5
+    and @climate.load.warm_limit == 5
+    and -1.5 <= @targets.temperature <= 5
+}
+
+// What time alone can do to a door.
+spec fn Door.may_become(self, later: Door) -> Bool {
+  later == self or (self is :airing and later is :open)
+}
+
+// Both the estimate and the yard's time are proved to follow this.
+pub spec fn Container.after_minutes(self, minutes: Int) -> Container {
+  claim @door.may_become(result.door) and result.climate.load == @climate.load
+  claim result.targets == @targets
+  claim if @is_held_within_default_limits() { result.is_held_within_default_limits() }
+
+  if minutes <= 0 { self } else { @after_minutes(minutes - 1).after_minute() }
 }

@@ -46,7 +46,7 @@ pub fn hold_targets(climate: Climate, targets: Targets) -> Activity {
   // However badly the load needs cooling, it's never left to suffocate.
   claim if climate.air.oxygen < 3 or climate.air.carbon_dioxide > 16 { result.vents() }
 
-  if is_warm(climate, targets) { return save_cooling(climate, targets) }
+  if is_warm(climate, targets) { return cool_first(climate, targets) }
 
   // A gas target is only a wish, so the vent ignores one that would freeze the load. The scrubber
   // needn't, since it gives off heat.
@@ -56,8 +56,8 @@ pub fn hold_targets(climate: Climate, targets: Targets) -> Activity {
     holding = run(climate, targets, Treatment { ..wanted, vents: needed_treatment(climate).vents })
   }
 
-  // The load also counts as warm if what's left of its wishes would overheat it.
-  if overheats(climate, targets, holding) { save_cooling(climate, targets) } else { holding }
+  // A load that isn't warm is cooled first too, if what's left of its wishes would overheat it.
+  if overheats(climate, targets, holding) { cool_first(climate, targets) } else { holding }
 }
 
 // Flushes the container with fresh air so that its door can open, and keeps cooling meanwhile.
@@ -68,14 +68,14 @@ pub fn air_out(climate: Climate, targets: Targets) -> Activity {
   // more heat than the unit removes.
   if climate.outbreathes_vent()
       and (is_warm(climate, targets) or overheats(climate, targets, airing)) {
-    return save_cooling(climate, targets)
+    return cool_first(climate, targets)
   }
 
   airing
 }
 
-// Gives a warm load just the air that it needs.
-fn save_cooling(climate: Climate, targets: Targets) -> Activity {
+// Gives the load just the air that it needs.
+fn cool_first(climate: Climate, targets: Targets) -> Activity {
   run(climate, targets, needed_treatment(climate))
 }
 
