@@ -88,51 +88,20 @@ pub fn Container.activity(self) -> Activity {
   }
 }
 
+// These claims are only what other proofs build on. The promises to users are further down.
 pub fn Container.after_minute(self) -> Container {
-  // Only a freezing yard can take the fruit below its limit. The unit never does.
-  spec limit = @climate.load.freezing_limit
-  claim if @climate.fruit >= limit and @climate.ambient >= limit { result.climate.fruit >= limit }
-
-  // Whatever its targets, and however warm it is, a load that has power never suffocates.
-  claim if @is_plugged_in and @climate.air.oxygen >= 2 { result.climate.air.oxygen >= 2 }
-  claim if @is_plugged_in and @climate.air.carbon_dioxide <= 18 {
-    result.climate.air.carbon_dioxide <= 18
-  }
-
-  // Nor does fresh air that it could do without ever stop a warm load above 10 °C from cooling.
-  claim if @is_warm() and @climate.fruit > 10 and @is_vented_without_need() {
-    result.climate.fruit < @climate.fruit
-  }
-
-  // **The warm limit** comes before the gas targets. In a minute that leaves a locked load too
-  // warm, it's vented or scrubbed only if it needs that, unless it's all but at its target.
-  // It comes before airing too, if the load breathes too fast for that to open its door.
-  claim if (@door is :locked or @climate.outbreathes_vent())
-      and result.climate.fruit > max(@climate.load.warm_limit, @targets.temperature + 0.01) {
-    not @is_vented_without_need() and not @is_scrubbed_without_need()
-  }
-
-  // **The freezing limit** comes before the gas targets too, in a yard that's colder than it. In a
-  // minute that leaves a locked load too cold, it's vented only if it needs that, unless it's all
-  // but at its target.
-  claim if @door is :locked
-      and @climate.ambient < limit
-      and result.climate.fruit < min(limit, @targets.temperature - 0.01) {
-    not @is_vented_without_need()
-  }
-
-  // The default limits are far enough apart for the unit to hold any load within them, in any yard.
-  claim if @is_held_within_default_limits() { result.is_held_within_default_limits() }
-
-  // The door never opens unless it was asked to, and a request never lapses.
-  claim @door.may_become(result.door)
-
-  // Time changes nothing that was loaded or set, and never cuts or restores the power.
-  claim result.climate.load == @climate.load and result.climate.ambient == @climate.ambient
-  claim result.targets == @targets and result.is_plugged_in == @is_plugged_in
-
   // What happens to the load is what the status and the log say that the unit is doing.
   claim result.climate == @climate.after_minute(@activity())
+
+  // For the yard's rules: time changes nothing that was loaded or set, never cuts or restores the
+  // power, and neither makes a request to open nor lets one lapse.
+  claim result.climate.load == @climate.load and result.climate.ambient == @climate.ambient
+  claim result.targets == @targets and result.is_plugged_in == @is_plugged_in
+  claim @door.may_become(result.door)
+
+  // For endurance.plugging_in_is_in_time: the default limits are far enough apart for the unit to
+  // hold any load within them, in any yard.
+  claim if @is_held_within_default_limits() { result.is_held_within_default_limits() }
 
   climate = @climate.after_minute(@activity())
   Container {
@@ -183,6 +152,61 @@ pub fn Container.set(edit self, settings: Settings) {
   if settings.oxygen is some(oxygen) { @targets.oxygen = oxygen }
   if settings.carbon_dioxide is some(carbon_dioxide) { @targets.carbon_dioxide = carbon_dioxide }
   if settings.ambient is some(ambient) { @climate.ambient = ambient }
+}
+
+// ## What users are promised of every minute
+
+// Only a freezing yard can take the fruit below its limit.
+pub proof fn the_unit_never_freezes_fruit(container: Container) {
+  spec limit = container.climate.load.freezing_limit
+  claim if container.climate.fruit >= limit and container.climate.ambient >= limit {
+    container.after_minute().climate.fruit >= limit
+  }
+}
+
+// This holds whatever its targets are, and however warm it is.
+pub proof fn a_load_with_power_never_suffocates(container: Container) {
+  require container.is_plugged_in
+
+  spec before = container.climate.air
+  spec after = container.after_minute().climate.air
+  claim if before.oxygen >= 2 { after.oxygen >= 2 }
+  claim if before.carbon_dioxide <= 18 { after.carbon_dioxide <= 18 }
+}
+
+// Fresh air that it could do without never stops a warm load that's above 10 °C from cooling.
+pub proof fn spare_air_never_stops_cooling(container: Container) {
+  require container.is_warm(), container.climate.fruit > 10
+
+  claim if container.is_vented_without_need() {
+    container.after_minute().climate.fruit < container.climate.fruit
+  }
+}
+
+// **The warm limit** comes before the gas targets. In a minute that leaves a locked load above it,
+// the load is vented or scrubbed only if it needs that, unless it's all but at its target. It comes
+// before airing too, if the load breathes too fast for that to open its door.
+pub proof fn the_warm_limit_comes_first(container: Container) {
+  require container.door is :locked or container.climate.outbreathes_vent()
+
+  spec fruit = container.after_minute().climate.fruit
+  claim if fruit > max(container.climate.load.warm_limit, container.targets.temperature + 0.01) {
+    not container.is_vented_without_need() and not container.is_scrubbed_without_need()
+  }
+}
+
+// **The freezing limit** comes before the gas targets too, in a yard that's colder than it. In a
+// minute that leaves a locked load below it, the load is vented only if it needs that, unless it's
+// all but at its target.
+pub proof fn the_freezing_limit_comes_first(container: Container) {
+  spec limit = container.climate.load.freezing_limit
+
+  require container.door is :locked, container.climate.ambient < limit
+
+  spec fruit = container.after_minute().climate.fruit
+  claim if fruit < min(limit, container.targets.temperature - 0.01) {
+    not container.is_vented_without_need()
+  }
 }
 
 // ## What the claims mean
