@@ -24,6 +24,22 @@ fn ask(request: Str, client: Str = "yard") -> Text {
 
 fn tell(request: Str) { expect ask(request).starts_with("OK ") }
 
+fn tell_all(requests: [Str]) {
+  for request in requests { tell(request) }
+}
+
+// Runs the yard up to the end of that day, counted from minute 0. One ADVANCE goes a day at most.
+fn advance_to_day(last: Int) {
+  for day in 1..=last { tell("ADVANCE {day * 1440}") }
+}
+
+// The lines of a reply that follow its heading.
+fn body(request: Str) -> Text {
+  reply = ask(request)
+  expect reply.starts_with("OK ")
+  reply.cut('\n').1 else ""
+}
+
 // Returns the first value of each of the named fields.
 fn fields(reply: Str, names: Str) -> Text {
   values = names.words().map(name => {
@@ -36,6 +52,11 @@ fn fields(reply: Str, names: Str) -> Text {
 }
 
 fn number(reply: Str, name: Str) -> Int { fields(reply, name).to_int() else panic("not a number") }
+
+// Returns the named fields of each log entry in a reply.
+fn entries(reply: Str, names: Str) -> List<Text> {
+  reply.lines().filter(line => line.starts_with("entry=")).map(line => fields(line, names))
+}
 
 test "a reply repeats its request's tag" {
   with_server(() => {
@@ -167,7 +188,7 @@ test "time stands still while the disk is full, and polls are still answered" {
 // Returns the readings of the container that a request loads, a fortnight later.
 fn readings_after_fortnight(id: Str, load: Str) -> Text {
   tell("LOAD {id} seq=1 {load}")
-  for day in 1..=14 { tell("ADVANCE {day * 1440}") }
+  advance_to_day(14)
   fields(ask("STATUS {id}"), "fruit o2 co2")
 }
 
@@ -199,7 +220,7 @@ test "gas targets don't hold fruit above its warm limit, but get the cooling tha
 test "gas targets can leave a load no time for a move, which raises no alarm while it has power" {
   with_server(() => {
     tell("LOAD A seq=1 kg=28000 fruit=0 warm_limit=0.5 ambient=35 target_o2=20 target_co2=0.5")
-    tell_all(["ADVANCE 1440", "ADVANCE 2880", "ADVANCE 4320"])
+    advance_to_day(3)
     expect fields(ask("STATUS A"), "fruit power safe_unplugged") == "0.50 on 0"
     expect ask("ALARMS") == "OK now=4320 listed=0"
   })
@@ -380,15 +401,12 @@ test "a stale container is aired out before its door opens" {
 
 test "a load that's asked to open while it's hot is still cooled, and its door opens" {
   with_server(() => {
-    for request in ["LOAD C1 seq=1 kg=28000 fruit=32 ambient=35", "ADVANCE 60", "OPEN C1 seq=2"] {
-      tell(request)
-    }
-
-    for day in 1..=2 { tell("ADVANCE {day * 1440}") }
+    tell_all(["LOAD C1 seq=1 kg=28000 fruit=32 ambient=35", "ADVANCE 60", "OPEN C1 seq=2"])
+    advance_to_day(2)
     status = ask("STATUS C1")
     expect fields(status, "fruit").to_float() is some(fruit) and 23 < fruit < 25
     expect fields(status, "door") == "airing"
-    for day in 3..=4 { tell("ADVANCE {day * 1440}") }
+    advance_to_day(4)
     expect fields(ask("STATUS C1"), "door") == "open"
   })
 }
@@ -397,7 +415,7 @@ test "airing doesn't hold fruit above its warm limit behind a door that can't op
   with_server(() => {
     tell("LOAD C seq=1 kg=28000 fruit=29.5 target=29.5 warm_limit=30 ambient=40")
     tell_all(["ADVANCE 1440", "OPEN C seq=2"])
-    for day in 2..=7 { tell("ADVANCE {day * 1440}") }
+    advance_to_day(7)
     expect fields(ask("STATUS C"), "fruit o2 co2 door") == "30.00 19.14 1.80 airing"
     expect body("RECORD C trip=1")
       == "alarm=door_waiting active=yes first=1621 last=10080 minutes=8460"
@@ -428,11 +446,8 @@ test "airing can freeze a small load with close limits, which then has an alarm"
 
 test "a request to open outlasts other commands and a power failure" {
   with_server(() => {
-    for request in ["LOAD C1 seq=1 kg=20000 fruit=0", "ADVANCE 600", "OPEN C1 seq=2"] {
-      tell(request)
-    }
-
-    for request in ["UNPLUG C1 seq=3", "SET C1 seq=4 target=1", "ADVANCE 700"] { tell(request) }
+    tell_all(["LOAD C1 seq=1 kg=20000 fruit=0", "ADVANCE 600", "OPEN C1 seq=2"])
+    tell_all(["UNPLUG C1 seq=3", "SET C1 seq=4 target=1", "ADVANCE 700"])
     power_loss()
     start([])
     expect fields(ask("PLUG C1 seq=5"), "door vent") == "airing on"
@@ -443,10 +458,7 @@ test "a request to open outlasts other commands and a power failure" {
 
 test "an OPEN that arrives again after CLOSE leaves the door locked" {
   with_server(() => {
-    for request in ["LOAD C1 seq=1 kg=20000 fruit=0", "OPEN C1 seq=2", "CLOSE C1 seq=3"] {
-      tell(request)
-    }
-
+    tell_all(["LOAD C1 seq=1 kg=20000 fruit=0", "OPEN C1 seq=2", "CLOSE C1 seq=3"])
     expect ask("OPEN C1 seq=2") == "ERR out_of_order"
     expect fields(ask("STATUS C1"), "door") == "locked"
   })
@@ -454,10 +466,7 @@ test "an OPEN that arrives again after CLOSE leaves the door locked" {
 
 test "a container can be unplugged with its door open, and its unit stays off until that's shut" {
   with_server(() => {
-    for request in ["LOAD C1 seq=1 kg=20000 fruit=9", "OPEN C1 seq=2", "ADVANCE 5"] {
-      tell(request)
-    }
-
+    tell_all(["LOAD C1 seq=1 kg=20000 fruit=9", "OPEN C1 seq=2", "ADVANCE 5"])
     expect fields(ask("UNPLUG C1 seq=3"), "door power supply") == "open off off"
     tell("ADVANCE 15")
     expect fields(ask("PLUG C1 seq=4"), "door power supply") == "open on off"
@@ -471,10 +480,7 @@ test "a container can be unplugged with its door open, and its unit stays off un
 test "a trip can end with its door open or airing, and the next one starts locked" {
   (door, minute, last_entry) = each(("open", 15, "19 4 4 0"), ("airing", 600, "604 4 0 4"))
   with_server(() => {
-    for request in ["LOAD C1 seq=1 kg=20000 fruit=0", "ADVANCE {minute}", "OPEN C1 seq=2"] {
-      tell(request)
-    }
-
+    tell_all(["LOAD C1 seq=1 kg=20000 fruit=0", "ADVANCE {minute}", "OPEN C1 seq=2"])
     tell("ADVANCE {minute + 4}")
     expect fields(ask("STATUS C1"), "door") == door
     ended = ask("END C1 seq=3")
@@ -487,26 +493,18 @@ test "a trip can end with its door open or airing, and the next one starts locke
 // At minute 164 the carbon dioxide is at 0.5019%.
 test "a door stays locked on air that only looks fit once it's rounded" {
   with_server(() => {
-    for request in ["LOAD C1 seq=1 kg=20000 fruit=0", "ADVANCE 164"] { tell(request) }
+    tell_all(["LOAD C1 seq=1 kg=20000 fruit=0", "ADVANCE 164"])
     expect fields(ask("OPEN C1 seq=2"), "door co2") == "airing 0.50"
   })
 }
 
 // ## The trip log
 
-// Returns the named fields of each log entry in a reply.
-fn entries(reply: Str, names: Str) -> List<Text> {
-  reply.lines().filter(line => line.starts_with("entry=")).map(line => fields(line, names))
-}
-
 test "the log has an entry for each interval since loading, plugged in or not" {
   with_server(() => {
     tell("ADVANCE 7")
     tell("LOAD C1 seq=1 kg=20000 fruit=9")
-    for request in ["ADVANCE 27", "UNPLUG C1 seq=2", "ADVANCE 55", "PLUG C1 seq=3", "ADVANCE 81"] {
-      tell(request)
-    }
-
+    tell_all(["ADVANCE 27", "UNPLUG C1 seq=2", "ADVANCE 55", "PLUG C1 seq=3", "ADVANCE 81"])
     expect entries(ask("LOG C1 trip=1 after=0"), "entry end minutes unplugged min_supply")
       == ["1 22 15 0 -1.50", "2 37 15 10 -1.50", "3 52 15 15 off", "4 67 15 3 -1.50"]
   })
@@ -515,9 +513,9 @@ test "the log has an entry for each interval since loading, plugged in or not" {
 test "each trip's log shows supply air at its own load's freezing limit, however hot the load" {
   with_server(() => {
     tell("LOAD C1 seq=1 kg=28000 fruit=50 ambient=50 freezing_limit=-3.99")
-    for request in ["ADVANCE 20", "END C1 seq=2"] { tell(request) }
+    tell_all(["ADVANCE 20", "END C1 seq=2"])
     tell("LOAD C1 seq=3 kg=28000 fruit=50 ambient=50 freezing_limit=-0.01")
-    for request in ["ADVANCE 40", "END C1 seq=4"] { tell(request) }
+    tell_all(["ADVANCE 40", "END C1 seq=4"])
     expect entries(ask("LOG C1 trip=1 after=0"), "min_supply") == ["-3.99", "-3.99"]
     expect entries(ask("LOG C1 trip=2 after=0"), "min_supply") == ["-0.01", "-0.01"]
   })
@@ -525,10 +523,7 @@ test "each trip's log shows supply air at its own load's freezing limit, however
 
 test "a container that's plugged in again within the minute logs no unplugged time" {
   with_server(() => {
-    for request in ["LOAD C1 seq=1 kg=20000 fruit=9", "UNPLUG C1 seq=2", "PLUG C1 seq=3"] {
-      tell(request)
-    }
-
+    tell_all(["LOAD C1 seq=1 kg=20000 fruit=9", "UNPLUG C1 seq=2", "PLUG C1 seq=3"])
     tell("ADVANCE 15")
     expect entries(ask("STATUS C1"), "minutes unplugged") == ["15 0"]
   })
@@ -545,10 +540,7 @@ test "a door that's opened and shut within the minute logs no open time" {
 
 test "a status ends with the last hour's entries, and the whole log comes in pages" {
   with_server(() => {
-    for request in ["LOAD C1 seq=1 kg=1 fruit=9", "LOAD C10 seq=1 kg=1 fruit=9", "ADVANCE 150"] {
-      tell(request)
-    }
-
+    tell_all(["LOAD C1 seq=1 kg=1 fruit=9", "LOAD C10 seq=1 kg=1 fruit=9", "ADVANCE 150"])
     expect entries(ask("STATUS C1"), "entry") == ["7", "8", "9", "10"]
     expect entries(ask("LOG C1 trip=1 after=0"), "entry").join(" ") == "1 2 3 4 5 6 7 8"
     expect entries(ask("LOG C1 trip=1 after=8"), "entry") == ["9", "10"]
@@ -560,9 +552,7 @@ test "a status ends with the last hour's entries, and the whole log comes in pag
 
 test "whatever fails while time passes, no entry is lost or repeated" {
   with_server(() => {
-    for request in ["LOAD C1 seq=1 kg=20000 fruit=9", "ADVANCE 5", "UNPLUG C1 seq=2"] {
-      tell(request)
-    }
+    tell_all(["LOAD C1 seq=1 kg=20000 fruit=9", "ADVANCE 5", "UNPLUG C1 seq=2"])
 
     _ = simulate(() => ask("ADVANCE 35"))
 
@@ -574,7 +564,7 @@ test "whatever fails while time passes, no entry is lost or repeated" {
 
 test "a trip that's ended while time passes is logged up to that minute, and no further" {
   with_server(() => {
-    for request in ["LOAD C1 seq=1 kg=20000 fruit=9", "ADVANCE 5"] { tell(request) }
+    tell_all(["LOAD C1 seq=1 kg=20000 fruit=9", "ADVANCE 5"])
     requests = ["ADVANCE 50", "END C1 seq=2", "END C1 seq=2"]
     replies = simulate(only: [], () => tasks.map_index(3, i => ask(requests[i], "client-{i}")))
     expect replies.all(reply => reply.starts_with("OK "))
@@ -589,7 +579,7 @@ test "a trip that's ended while time passes is logged up to that minute, and no 
 
 test "an ended trip keeps its log, down to its last few minutes" {
   with_server(() => {
-    for request in ["LOAD C1 seq=1 kg=20000 fruit=9", "ADVANCE 20"] { tell(request) }
+    tell_all(["LOAD C1 seq=1 kg=20000 fruit=9", "ADVANCE 20"])
     for _ in 0..2 {
       expect fields(ask("END C1 seq=2"), "trip entries ended") == "1 2 yes"
     }
@@ -597,7 +587,7 @@ test "an ended trip keeps its log, down to its last few minutes" {
     expect ask("PLUG C1 seq=3") == "ERR empty"
     expect ask("LOAD C1 seq=1 kg=20000 fruit=9") == "ERR out_of_order"
 
-    for request in ["LOAD C1 seq=3 kg=500 fruit=2", "ADVANCE 35", "END C1 seq=4"] { tell(request) }
+    tell_all(["LOAD C1 seq=3 kg=500 fruit=2", "ADVANCE 35", "END C1 seq=4"])
     expect entries(ask("LOG C1 trip=1 after=0"), "entry end minutes") == ["1 15 15", "2 20 5"]
     expect entries(ask("LOG C1 trip=2 after=0"), "entry end minutes") == ["1 35 15"]
   })
@@ -608,7 +598,7 @@ test "each trip's log shows its own limits, while it runs and after it has ended
   second = "OK container=C trip=2 entries=0 freezing_limit=-1.50 warm_limit=5.00"
   with_server(() => {
     tell("LOAD C seq=1 kg=20000 fruit=0 freezing_limit=-2.25 warm_limit=4")
-    for request in ["ADVANCE 20", "END C seq=2", "LOAD C seq=3 kg=100 fruit=0"] { tell(request) }
+    tell_all(["ADVANCE 20", "END C seq=2", "LOAD C seq=3 kg=100 fruit=0"])
     kill()
     start([])
     expect ask("LOG C trip=1 after=0").lines()[0] == first
@@ -648,7 +638,7 @@ test "an unplugged load reaches its limit just when the estimate said" {
 // By hand: 19.9 kW through the door and 0.7 kW of breathing add a degree in about 61 minutes.
 test "an open door shortens the estimate, and the load reaches its limit just when that said" {
   with_server(() => {
-    for request in ["LOAD C1 seq=1 kg=20000 fruit=4 ambient=28", "OPEN C1 seq=2"] { tell(request) }
+    tell_all(["LOAD C1 seq=1 kg=20000 fruit=4 ambient=28", "OPEN C1 seq=2"])
     expect fields(ask("UNPLUG C1 seq=3"), "door safe_unplugged hazard") == "open 61 too_warm"
     tell("ADVANCE 60")
     expect fields(ask("STATUS C1"), "fruit safe_unplugged") == "4.98 1"
@@ -660,7 +650,7 @@ test "an open door shortens the estimate, and the load reaches its limit just wh
 test "an unplugged load can't suffocate with its door open, but can while it waits to be aired" {
   with_server(() => {
     for id in ["open", "airing"] { tell("LOAD {id} seq=1 kg=20000 fruit=0 ambient=0") }
-    for request in ["OPEN open seq=2", "ADVANCE 600", "OPEN airing seq=2"] { tell(request) }
+    tell_all(["OPEN open seq=2", "ADVANCE 600", "OPEN airing seq=2"])
     expect fields(ask("UNPLUG open seq=3"), "door safe_unplugged hazard") == "open 10080 none"
     expect fields(ask("UNPLUG airing seq=3"), "door hazard") == "airing high_co2"
   })
@@ -678,8 +668,9 @@ test "a load with the default limits that's plugged in at the last minute stays 
   with_server(() => {
     tell("LOAD E seq=1 kg=28000 fruit=0 ambient=50")
     expect fields(ask("UNPLUG E seq=2"), "safe_unplugged") == "3127"
-    tell_all(["ADVANCE 1440", "ADVANCE 2880", "ADVANCE 3127", "PLUG E seq=3"])
-    for day in 3..=5 { tell("ADVANCE {day * 1440}") }
+    advance_to_day(2)
+    tell_all(["ADVANCE 3127", "PLUG E seq=3"])
+    advance_to_day(5)
     expect body("RECORD E trip=1") == "alarm=needs_power active=no first=3008 last=3127 minutes=120"
   })
 }
@@ -689,24 +680,13 @@ test "one with close limits can drift past one after it's plugged in, and then h
     tell("LOAD D seq=1 kg=28000 fruit=-0.5 target=-0.5 freezing_limit=-1 warm_limit=0 ambient=25")
     expect fields(ask("UNPLUG D seq=2"), "safe_unplugged") == "500"
     tell_all(["ADVANCE 450", "PLUG D seq=3"])
-    for day in 1..=3 { tell("ADVANCE {day * 1440}") }
+    advance_to_day(3)
     expect body("RECORD D trip=1").lines()[0]
       == "alarm=too_warm active=no first=1226 last=3098 minutes=1873 worst=0.02"
   })
 }
 
 // ## Alarms
-
-fn tell_all(requests: [Str]) {
-  for request in requests { tell(request) }
-}
-
-// The lines of a reply that follow its heading.
-fn body(request: Str) -> Text {
-  reply = ask(request)
-  expect reply.starts_with("OK ")
-  reply.cut('\n').1 else ""
-}
 
 const forgotten_plug_alarms = """
   alarm=too_warm active=no first=732 last=1055 minutes=324 worst=5.37
@@ -773,7 +753,7 @@ test "a load that's held at its limit has an alarm only until it gets there" {
     tell("LOAD D seq=1 kg=20000 fruit=6 target=5 ambient=30")
     tell("LOAD E seq=1 kg=20000 fruit=4 ambient=28")
     tell("LOAD F seq=1 kg=20000 fruit=-2 ambient=-10")
-    for day in 1..=14 { tell("ADVANCE {day * 1440}") }
+    advance_to_day(14)
     expect fields(ask("ALARMS"), "now listed") == "20160 2"
     expect fields(ask("STATUS D"), "fruit hazard") == "5.00 too_warm"
     expect body("RECORD D trip=1")
