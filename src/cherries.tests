@@ -11,7 +11,7 @@ test "warmer cherries breathe faster" {
   expect respiration(fruit + 0.5, outside_air) > respiration(fruit, outside_air)
 }
 
-test "less oxygen or more carbon dioxide slows them down" {
+test "less oxygen or more carbon dioxide slows the cherries' breathing" {
   expect respiration(20, Air { oxygen: 2.5, carbon_dioxide: 0 }) == 14_000
   expect respiration(20, Air { oxygen: 2.5, carbon_dioxide: 10 }) == 11_200
   expect respiration(20, Air { oxygen: 0, carbon_dioxide: 0 }) == 0

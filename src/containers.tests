@@ -193,7 +193,7 @@ test "an open container can be gassed only with a mix that's fit to breathe" {
   expect container.door is :open and container.climate.air == fit_mix
 }
 
-test "so can one that's airing, which then opens" {
+test "an airing container can be gassed only with a mix that's fit to breathe, and then opens" {
   var container = settled()
   container.ask_to_open()
   before = copy container

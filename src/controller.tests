@@ -210,7 +210,7 @@ fn settled_day(targets: Targets, ambient: Ambient) -> List<Climate> {
   day
 }
 
-test "a load settles at other targets too" {
+test "a load settles at targets other than the defaults" {
   targets = each(
     Targets { temperature: 2, oxygen: 3, carbon_dioxide: 15 },
     Targets { temperature: 1, oxygen: 10, carbon_dioxide: 3 },

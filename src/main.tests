@@ -28,6 +28,20 @@ fn tell_all(requests: [Str]) {
   for request in requests { tell(request) }
 }
 
+// Expects neither a request nor a repeat of it to be confirmed while the disk is still busy, and
+// runs `meanwhile`. It then waits for the OK.
+fn tell_on_slow_disk(request: Str, meanwhile: fn()) {
+  set_disk_fault(:slow(5s))
+  for client in ["first", "repeat"] {
+    udp_connect_to(client, 8090)
+    expect write_bytes(client, "#t {request}", 1s).bytes().is_empty()
+  }
+
+  meanwhile()
+  expect write_bytes("repeat", "#t {request}", 30s).bytes().starts_with("OK ")
+  set_disk_fault(:ok)
+}
+
 // Runs the yard up to the end of that day, counted from minute 0. One ADVANCE goes a day at most.
 fn advance_to_day(last: Int) {
   for day in 1..=last { tell("ADVANCE {day * 1440}") }
@@ -199,7 +213,7 @@ test "a load whose target is its freezing limit gets its gas targets" {
   })
 }
 
-test "so does one whose freezing limit isn't the default" {
+test "a load whose target is a freezing limit other than the default gets its gas targets" {
   with_server(() => {
     load = "kg=20000 fruit=0 target=-1 freezing_limit=-1 ambient=28 target_co2=5 target_o2=10"
     expect readings_after_fortnight("A2", load) == "0.09 10.44 4.89"
@@ -246,7 +260,7 @@ test "a frozen load in a freezing yard is scrubbed for its gas target, but not v
   })
 }
 
-test "a frozen load in a milder yard is vented for its gas targets" {
+test "a frozen load in a yard above its freezing limit is vented for its gas targets" {
   with_server(() => {
     tell("LOAD F seq=1 kg=20000 fruit=-2 ambient=10 target_o2=20")
     expect fields(ask("GAS F seq=2 o2=5 co2=12"), "vent") == "on"
@@ -348,15 +362,10 @@ test "whatever fails, a confirmed command is kept, and any other can be sent aga
 test "neither a repeat nor a poll confirms a command that isn't on disk yet" {
   with_server(() => {
     tell("LOAD C1 seq=1 kg=20000 fruit=0")
-    set_disk_fault(:slow(5s))
-    for client in ["first", "repeat"] {
-      udp_connect_to(client, 8090)
-      expect write_bytes(client, "#t UNPLUG C1 seq=2", 1s).bytes().is_empty()
-    }
+    tell_on_slow_disk("UNPLUG C1 seq=2", meanwhile: () => {
+      expect fields(ask("STATUS C1"), "seq power") == "1 on"
+    })
 
-    expect fields(ask("STATUS C1"), "seq power") == "1 on"
-    expect write_bytes("repeat", "#t UNPLUG C1 seq=2", 30s).bytes().starts_with("OK ")
-    set_disk_fault(:ok)
     power_loss()
     start([])
     expect fields(ask("STATUS C1", "later"), "seq power") == "2 off"
@@ -675,7 +684,7 @@ test "a load with the default limits that's plugged in at the last minute stays 
   })
 }
 
-test "one with close limits can drift past one after it's plugged in, and then has an alarm" {
+test "a load with close limits can drift past one after it's plugged in, and then has an alarm" {
   with_server(() => {
     tell("LOAD D seq=1 kg=28000 fruit=-0.5 target=-0.5 freezing_limit=-1 warm_limit=0 ambient=25")
     expect fields(ask("UNPLUG D seq=2"), "safe_unplugged") == "500"
@@ -839,18 +848,13 @@ test "whatever fails, a confirmed ACK is kept" {
   })
 }
 
-test "a repeat doesn't confirm an ACK that isn't on disk yet" {
+test "neither a repeat nor a poll confirms an ACK that isn't on disk yet" {
   with_server(() => {
     tell_all(["LOAD C1 seq=1 kg=20000 fruit=10", "ADVANCE 5"])
-    set_disk_fault(:slow(5s))
-    for client in ["first", "repeat"] {
-      udp_connect_to(client, 8090)
-      expect write_bytes(client, "#t ACK C1 trip=1 upto=4", 1s).bytes().is_empty()
-    }
+    tell_on_slow_disk("ACK C1 trip=1 upto=4", meanwhile: () => {
+      expect number(ask("RECORD C1 trip=1"), "acked") == 0
+    })
 
-    expect number(ask("RECORD C1 trip=1"), "acked") == 0
-    expect write_bytes("repeat", "#t ACK C1 trip=1 upto=4", 30s).bytes().starts_with("OK ")
-    set_disk_fault(:ok)
     power_loss()
     start([])
     expect number(ask("RECORD C1 trip=1", "later"), "acked") == 4
@@ -919,7 +923,7 @@ fn listed(request: Str, names: Str) -> Text {
   body(request).lines().map(line => fields(line, names)).join(", ")
 }
 
-test "the list comes in pages" {
+test "the list of trips that need attention comes in pages" {
   with_server(() => {
     for n in 1..=10 { tell("LOAD C{n} seq=1 kg=20000 fruit=10") }
     expect ask("ALARMS") == "OK now=0 listed=0"
@@ -935,7 +939,7 @@ test "the list comes in pages" {
   })
 }
 
-test "the list is in ASCII order of ids, and then in order of trips" {
+test "trips that need attention are listed in ASCII order of ids, and then in order of trips" {
   with_server(() => {
     for id in ["a", "B-", "9", "-"] { tell("LOAD {id} seq=1 kg=20000 fruit=10") }
     for trip in 1..=10 {
