@@ -1,75 +1,15 @@
-// These tests run the real main on a simulated network, disk and clock.
+// These tests run the real main on a simulated network, disk and clock. So do those in scenes/,
+// which has a file for each subject.
 import tasks
-import server/scenarios {
-  checkpoint, kill, power_loss, send_sigterm, set_disk_fault, start, udp_connect_to, wait,
-  write_bytes,
+import server/scenarios { checkpoint, kill, power_loss, send_sigterm, set_disk_fault, start, wait }
+import ./scenes/client {
+  advance_to_day, ask, body, entries, exchange, fields, number, tell, tell_all, tell_on_slow_disk,
 }
 
 with scenarios
 
-fn with_server(speed: Speed = 0, scenario: fn()) {
+pub fn with_server(speed: Speed = 0, scenario: fn()) {
   scenarios.run(main, settings: ["--port", "8090", "--speed", "{speed}"], scenario)
-}
-
-// Sends a datagram and returns the reply, which is empty if there wasn't one.
-fn exchange(client: Str, datagram: [u8]) -> Text {
-  udp_connect_to(client, 8090)
-  write_bytes(client, datagram, 10s).bytes().utf8_lossy()
-}
-
-// Sends a request with a tag, and returns the reply without it.
-fn ask(request: Str, client: Str = "yard") -> Text {
-  exchange(client, "#t {request}").replace(" #t ", " ").trim_end()
-}
-
-fn tell(request: Str) { expect ask(request).starts_with("OK ") }
-
-fn tell_all(requests: [Str]) {
-  for request in requests { tell(request) }
-}
-
-// Expects neither a request nor a repeat of it to be confirmed while the disk is still busy, and
-// runs `meanwhile`. It then waits for the OK.
-fn tell_on_slow_disk(request: Str, meanwhile: fn()) {
-  set_disk_fault(:slow(5s))
-  for client in ["first", "repeat"] {
-    udp_connect_to(client, 8090)
-    expect write_bytes(client, "#t {request}", 1s).bytes().is_empty()
-  }
-
-  meanwhile()
-  expect write_bytes("repeat", "#t {request}", 30s).bytes().starts_with("OK ")
-  set_disk_fault(:ok)
-}
-
-// Runs the yard up to the end of that day, counted from minute 0. One ADVANCE goes a day at most.
-fn advance_to_day(last: Int) {
-  for day in 1..=last { tell("ADVANCE {day * 1440}") }
-}
-
-// The lines of a reply that follow its heading.
-fn body(request: Str) -> Text {
-  reply = ask(request)
-  expect reply.starts_with("OK ")
-  reply.cut('\n').1 else ""
-}
-
-// Returns the first value of each of the named fields.
-fn fields(reply: Str, names: Str) -> Text {
-  values = names.words().map(name => {
-    field = reply.words().first_where(word => word.starts_with("{name}="))
-      else panic("there's no {name} in: {reply}")
-    Text(field[name.size + 1..])
-  })
-
-  values.join(" ")
-}
-
-fn number(reply: Str, name: Str) -> Int { fields(reply, name).to_int() else panic("not a number") }
-
-// Returns the named fields of each log entry in a reply.
-fn entries(reply: Str, names: Str) -> List<Text> {
-  reply.lines().filter(line => line.starts_with("entry=")).map(line => fields(line, names))
 }
 
 test "a reply repeats its request's tag" {
@@ -194,202 +134,6 @@ test "time stands still while the disk is full, and polls are still answered" {
     set_disk_fault(:ok)
     wait(20s)
     expect fields(ask("STATUS C1"), "now fruit") == "2 8.99"
-  })
-}
-
-// ## Gas targets and cooling
-
-// Returns the readings of the container that a request loads, a fortnight later.
-fn readings_after_fortnight(id: Str, load: Str) -> Text {
-  tell("LOAD {id} seq=1 {load}")
-  advance_to_day(14)
-  fields(ask("STATUS {id}"), "fruit o2 co2")
-}
-
-test "a load whose target is its freezing limit gets its gas targets" {
-  with_server(() => {
-    load = "kg=20000 fruit=0 target=-1.5 ambient=30 target_co2=5 target_o2=10"
-    expect readings_after_fortnight("A", load) == "-0.36 10.29 5.00"
-  })
-}
-
-test "a load whose target is a freezing limit other than the default gets its gas targets" {
-  with_server(() => {
-    load = "kg=20000 fruit=0 target=-1 freezing_limit=-1 ambient=28 target_co2=5 target_o2=10"
-    expect readings_after_fortnight("A2", load) == "0.09 10.44 4.89"
-  })
-}
-
-test "gas targets don't hold fruit above its warm limit, but get the cooling that's to spare" {
-  with_server(() => {
-    load = "kg=28000 fruit=0 warm_limit=0.5 ambient=35 target_o2=20 target_co2=0.5"
-    [fruit, oxygen, carbon_dioxide] =
-      readings_after_fortnight("B", load).words().list()[..] else panic("there are three readings")
-    expect fruit == "0.50"
-    expect oxygen.to_float() is some(percent) and percent >= 19.9
-    expect carbon_dioxide.to_float() is some(percent) and percent <= 0.7
-  })
-}
-
-test "gas targets can leave a load no time for a move, which raises no alarm while it has power" {
-  with_server(() => {
-    tell("LOAD A seq=1 kg=28000 fruit=0 warm_limit=0.5 ambient=35 target_o2=20 target_co2=0.5")
-    advance_to_day(3)
-    expect fields(ask("STATUS A"), "fruit power safe_unplugged") == "0.50 on 0"
-    expect ask("ALARMS") == "OK now=4320 listed=0"
-  })
-}
-
-test "gas targets don't vent fruit below its freezing limit, but get the heat that's to spare" {
-  with_server(() => {
-    tell("LOAD B seq=1 kg=1000 fruit=0 warm_limit=0 freezing_limit=-1 ambient=-20 target_o2=20")
-    tell_all(["GAS B seq=2 o2=5 co2=12", "ADVANCE 60"])
-    expect fields(ask("STATUS B"), "fruit o2 co2 vent") == "-0.99 18.68 1.71 off"
-    tell("ADVANCE 1440")
-    expect fields(ask("STATUS B"), "fruit o2 co2") == "-0.55 20.03 0.72"
-    expect body("RECORD B trip=1") == ""
-  })
-}
-
-test "a frozen load in a freezing yard is scrubbed for its gas target, but not vented" {
-  with_server(() => {
-    tell(
-      "LOAD H seq=1 kg=4000 fruit=-2 warm_limit=0 freezing_limit=-0.5 ambient=-20 target_co2=0.5"
-    )
-    expect fields(ask("GAS H seq=2 o2=5 co2=12"), "vent scrubber") == "off on"
-  })
-}
-
-test "a frozen load in a yard above its freezing limit is vented for its gas targets" {
-  with_server(() => {
-    tell("LOAD F seq=1 kg=20000 fruit=-2 ambient=10 target_o2=20")
-    expect fields(ask("GAS F seq=2 o2=5 co2=12"), "vent") == "on"
-    tell("ADVANCE 60")
-    expect fields(ask("STATUS F"), "fruit o2 co2") == "-1.67 20.02 0.71"
-  })
-}
-
-test "a load whose target is its warm limit gets its gas targets" {
-  with_server(() => {
-    load = "kg=20000 fruit=6 target=5 ambient=30 target_co2=5 target_o2=10"
-    expect readings_after_fortnight("D", load) == "5.00 10.12 5.00"
-  })
-}
-
-test "a load with the default targets settles at them" {
-  with_server(() => {
-    expect readings_after_fortnight("E", "kg=20000 fruit=4 ambient=28") == "0.00 5.13 11.99"
-  })
-}
-
-// ## Commands
-
-test "targets can be changed, but not to outside the load's limits" {
-  with_server(() => {
-    tell("LOAD C1 seq=1 kg=20000 fruit=0 freezing_limit=-2")
-    expect ask("SET C1 seq=2 target=-2.01 target_co2=3") == "ERR unsafe_target"
-    expect ask("SET C1 seq=2 target=5.01") == "ERR unsafe_target"
-    reply = ask("SET C1 seq=2 target=-2 target_o2=8 ambient=31")
-    expect fields(reply, "target target_o2 target_co2 ambient supply")
-      == "-2.00 8.00 12.00 31.00 -2.00"
-  })
-}
-
-test "an unplugged load warms up, and cools again once it's plugged in" {
-  with_server(() => {
-    tell("LOAD C1 seq=1 kg=20000 fruit=0")
-    expect fields(ask("UNPLUG C1 seq=2"), "power supply vent scrubber") == "off off off off"
-    tell("ADVANCE 600")
-    expect fields(ask("PLUG C1 seq=3"), "power fruit supply") == "on 0.65 -1.50"
-  })
-}
-
-test "a repeated command is confirmed again, and a late or early one is refused" {
-  with_server(() => {
-    expect ask("UNPLUG C1 seq=1") == "ERR empty"
-    for _ in 0..2 { tell("LOAD C1 seq=1 kg=20000 fruit=0") }
-    expect ask("PLUG C1 seq=3") == "ERR out_of_order"
-    tell("UNPLUG C1 seq=2")
-    tell("PLUG C1 seq=3")
-    expect ask("UNPLUG C1 seq=2") == "ERR out_of_order"
-    expect ask("UNPLUG C1 seq=3") == "ERR out_of_order"
-    expect fields(ask("STATUS C1"), "seq power") == "3 on"
-  })
-}
-
-test "a repeat has to give the same values, but may write them differently" {
-  with_server(() => {
-    tell_all(["LOAD A seq=1 kg=100 fruit=0", "SET A seq=2 target=1 ambient=30"])
-    tell("SET A ambient=30.00 target=1.0 seq=2")
-    expect ask("SET A seq=2 target=1") == "ERR out_of_order"
-    expect fields(ask("SET A seq=3"), "seq target ambient") == "3 1.00 30.00"
-  })
-}
-
-test "a LOAD is checked for its ranges, then its number, then its target, then its container" {
-  with_server(() => {
-    tell("LOAD A seq=1 kg=100 fruit=0")
-    expect ask("LOAD A seq=3 kg=0 fruit=0 target=6") == "ERR range"
-    expect ask("LOAD A seq=3 kg=100 fruit=0 target=6") == "ERR out_of_order"
-    expect ask("LOAD A seq=2 kg=100 fruit=0 target=6") == "ERR unsafe_target"
-    expect ask("LOAD A seq=2 kg=100 fruit=0") == "ERR loaded"
-  })
-}
-
-test "when clients send different commands with the same number, only one succeeds" {
-  with_server(() => {
-    tell("LOAD C1 seq=1 kg=20000 fruit=0")
-    replies = simulate(
-      only: [],
-      () => tasks.map_index(3, i => ask("SET C1 seq=2 target={i}", "client-{i}")),
-    )
-    expect replies.count(reply => reply == "ERR out_of_order") == 2
-    expect replies.has(ask("STATUS C1"))
-  })
-}
-
-test "whatever fails, a confirmed command is kept, and any other can be sent again" {
-  with_server(() => {
-    tell("LOAD C1 seq=1 kg=20000 fruit=0")
-    reply = simulate(() => ask("UNPLUG C1 seq=2"))
-
-    found = fields(ask("STATUS C1", "later"), "seq power")
-    expect found == "2 off" or (found == "1 on" and not reply.starts_with("OK"))
-    expect fields(ask("UNPLUG C1 seq=2", "later"), "seq power") == "2 off"
-  })
-}
-
-test "neither a repeat nor a poll confirms a command that isn't on disk yet" {
-  with_server(() => {
-    tell("LOAD C1 seq=1 kg=20000 fruit=0")
-    tell_on_slow_disk("UNPLUG C1 seq=2", meanwhile: () => {
-      expect fields(ask("STATUS C1"), "seq power") == "1 on"
-    })
-
-    power_loss()
-    start([])
-    expect fields(ask("STATUS C1", "later"), "seq power") == "2 off"
-  })
-}
-
-test "a command that can't be saved isn't confirmed, and can be sent again" {
-  with_server(() => {
-    tell("LOAD C1 seq=1 kg=20000 fruit=0")
-    set_disk_fault(:full)
-    expect ask("OPEN C1 seq=2") == "ERR down"
-    expect fields(ask("STATUS C1"), "seq door") == "1 locked"
-    set_disk_fault(:ok)
-    wait(10s)
-    expect fields(ask("OPEN C1 seq=2"), "seq door") == "2 open"
-  })
-}
-
-test "a copy of a refused command is carried out if it arrives when its number is next" {
-  with_server(() => {
-    tell("LOAD C1 seq=1 kg=20000 fruit=0")
-    expect ask("OPEN C1 seq=3") == "ERR out_of_order"
-    tell("UNPLUG C1 seq=2")
-    expect fields(ask("OPEN C1 seq=3"), "seq door") == "3 open"
   })
 }
 
