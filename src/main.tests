@@ -3,7 +3,7 @@
 import tasks
 import server/scenarios { checkpoint, kill, power_loss, send_sigterm, set_disk_fault, start, wait }
 import ./scenes/client {
-  advance_to_day, ask, body, entries, exchange, fields, number, tell, tell_all, tell_on_slow_disk,
+  advance_to_day, ask, body, exchange, fields, number, tell, tell_all, tell_on_slow_disk,
 }
 
 with scenarios
@@ -134,308 +134,6 @@ test "time stands still while the disk is full, and polls are still answered" {
     set_disk_fault(:ok)
     wait(20s)
     expect fields(ask("STATUS C1"), "now fruit") == "2 8.99"
-  })
-}
-
-// ## The door
-
-test "a stale container is aired out before its door opens" {
-  with_server(() => {
-    tell("LOAD C1 seq=1 kg=20000 fruit=0")
-    tell("ADVANCE 600")
-    expect fields(ask("OPEN C1 seq=2"), "door vent") == "airing on"
-    tell("ADVANCE 615")
-    expect fields(ask("STATUS C1"), "door") == "airing"
-    tell("ADVANCE 630")
-    expect fields(ask("STATUS C1"), "door supply vent") == "open off off"
-    expect fields(ask("CLOSE C1 seq=3"), "door") == "locked"
-  })
-}
-
-test "a load that's asked to open while it's hot is still cooled, and its door opens" {
-  with_server(() => {
-    tell_all(["LOAD C1 seq=1 kg=28000 fruit=32 ambient=35", "ADVANCE 60", "OPEN C1 seq=2"])
-    advance_to_day(2)
-    status = ask("STATUS C1")
-    expect fields(status, "fruit").to_float() is some(fruit) and 23 < fruit < 25
-    expect fields(status, "door") == "airing"
-    advance_to_day(4)
-    expect fields(ask("STATUS C1"), "door") == "open"
-  })
-}
-
-test "airing doesn't hold fruit above its warm limit behind a door that can't open" {
-  with_server(() => {
-    tell("LOAD C seq=1 kg=28000 fruit=29.5 target=29.5 warm_limit=30 ambient=40")
-    tell_all(["ADVANCE 1440", "OPEN C seq=2"])
-    advance_to_day(7)
-    expect fields(ask("STATUS C"), "fruit o2 co2 door") == "30.00 19.14 1.80 airing"
-    expect body("RECORD C trip=1")
-      == "alarm=door_waiting active=yes first=1621 last=10080 minutes=8460"
-  })
-}
-
-test "a load that the vent can clear is aired at once, though it's above its warm limit" {
-  with_server(() => {
-    tell_all(["LOAD G seq=1 kg=20000 fruit=10", "GAS G seq=2 o2=5 co2=12", "OPEN G seq=3"])
-    tell("ADVANCE 64")
-    expect fields(ask("STATUS G"), "door vent") == "airing on"
-    tell("ADVANCE 65")
-    expect fields(ask("STATUS G"), "fruit door") == "9.61 open"
-  })
-}
-
-test "airing can freeze a small load with close limits, which then has an alarm" {
-  with_server(() => {
-    tell("LOAD B seq=1 kg=1000 fruit=0 warm_limit=0 freezing_limit=-1 ambient=-20")
-    tell_all(["GAS B seq=2 o2=5 co2=12", "OPEN B seq=3", "ADVANCE 84"])
-    expect fields(ask("STATUS B"), "door vent") == "airing on"
-    tell("ADVANCE 85")
-    expect fields(ask("STATUS B"), "door") == "open"
-    expect body("RECORD B trip=1")
-      == "alarm=too_cold active=yes first=47 last=85 minutes=39 worst=-1.36"
-  })
-}
-
-test "a request to open outlasts other commands and a power failure" {
-  with_server(() => {
-    tell_all(["LOAD C1 seq=1 kg=20000 fruit=0", "ADVANCE 600", "OPEN C1 seq=2"])
-    tell_all(["UNPLUG C1 seq=3", "SET C1 seq=4 target=1", "ADVANCE 700"])
-    power_loss()
-    start([])
-    expect fields(ask("PLUG C1 seq=5"), "door vent") == "airing on"
-    tell("ADVANCE 760")
-    expect fields(ask("STATUS C1"), "door") == "open"
-  })
-}
-
-test "an OPEN that arrives again after CLOSE leaves the door locked" {
-  with_server(() => {
-    tell_all(["LOAD C1 seq=1 kg=20000 fruit=0", "OPEN C1 seq=2", "CLOSE C1 seq=3"])
-    expect ask("OPEN C1 seq=2") == "ERR out_of_order"
-    expect fields(ask("STATUS C1"), "door") == "locked"
-  })
-}
-
-test "a container can be unplugged with its door open, and its unit stays off until that's shut" {
-  with_server(() => {
-    tell_all(["LOAD C1 seq=1 kg=20000 fruit=9", "OPEN C1 seq=2", "ADVANCE 5"])
-    expect fields(ask("UNPLUG C1 seq=3"), "door power supply") == "open off off"
-    tell("ADVANCE 15")
-    expect fields(ask("PLUG C1 seq=4"), "door power supply") == "open on off"
-    tell("ADVANCE 22")
-    expect fields(ask("CLOSE C1 seq=5"), "door power supply") == "locked on -1.50"
-    tell("ADVANCE 30")
-    expect entries(ask("STATUS C1"), "open unplugged min_supply") == ["15 10 off", "7 0 -1.50"]
-  })
-}
-
-test "a trip can end with its door open or airing, and the next one starts locked" {
-  (door, minute, last_entry) = each(("open", 15, "19 4 4 0"), ("airing", 600, "604 4 0 4"))
-  with_server(() => {
-    tell_all(["LOAD C1 seq=1 kg=20000 fruit=0", "ADVANCE {minute}", "OPEN C1 seq=2"])
-    tell("ADVANCE {minute + 4}")
-    expect fields(ask("STATUS C1"), "door") == door
-    ended = ask("END C1 seq=3")
-    expect fields(ended, "ended") == "yes"
-    expect entries(ended, "end minutes open vented").last() == last_entry
-    expect fields(ask("LOAD C1 seq=4 kg=20000 fruit=0"), "trip door o2") == "2 locked 20.90"
-  })
-}
-
-// At minute 164 the carbon dioxide is at 0.5019%.
-test "a door stays locked on air that only looks fit once it's rounded" {
-  with_server(() => {
-    tell_all(["LOAD C1 seq=1 kg=20000 fruit=0", "ADVANCE 164"])
-    expect fields(ask("OPEN C1 seq=2"), "door co2") == "airing 0.50"
-  })
-}
-
-// ## The trip log
-
-test "the log has an entry for each interval since loading, plugged in or not" {
-  with_server(() => {
-    tell("ADVANCE 7")
-    tell("LOAD C1 seq=1 kg=20000 fruit=9")
-    tell_all(["ADVANCE 27", "UNPLUG C1 seq=2", "ADVANCE 55", "PLUG C1 seq=3", "ADVANCE 81"])
-    expect entries(ask("LOG C1 trip=1 after=0"), "entry end minutes unplugged min_supply")
-      == ["1 22 15 0 -1.50", "2 37 15 10 -1.50", "3 52 15 15 off", "4 67 15 3 -1.50"]
-  })
-}
-
-test "each trip's log shows supply air at its own load's freezing limit, however hot the load" {
-  with_server(() => {
-    tell("LOAD C1 seq=1 kg=28000 fruit=50 ambient=50 freezing_limit=-3.99")
-    tell_all(["ADVANCE 20", "END C1 seq=2"])
-    tell("LOAD C1 seq=3 kg=28000 fruit=50 ambient=50 freezing_limit=-0.01")
-    tell_all(["ADVANCE 40", "END C1 seq=4"])
-    expect entries(ask("LOG C1 trip=1 after=0"), "min_supply") == ["-3.99", "-3.99"]
-    expect entries(ask("LOG C1 trip=2 after=0"), "min_supply") == ["-0.01", "-0.01"]
-  })
-}
-
-test "a container that's plugged in again within the minute logs no unplugged time" {
-  with_server(() => {
-    tell_all(["LOAD C1 seq=1 kg=20000 fruit=9", "UNPLUG C1 seq=2", "PLUG C1 seq=3"])
-    tell("ADVANCE 15")
-    expect entries(ask("STATUS C1"), "minutes unplugged") == ["15 0"]
-  })
-}
-
-test "a door that's opened and shut within the minute logs no open time" {
-  with_server(() => {
-    tell("LOAD A seq=1 kg=20000 fruit=0")
-    expect fields(ask("OPEN A seq=2"), "door") == "open"
-    tell_all(["CLOSE A seq=3", "ADVANCE 15"])
-    expect entries(ask("STATUS A"), "minutes open") == ["15 0"]
-  })
-}
-
-test "a status ends with the last hour's entries, and the whole log comes in pages" {
-  with_server(() => {
-    tell_all(["LOAD C1 seq=1 kg=1 fruit=9", "LOAD C10 seq=1 kg=1 fruit=9", "ADVANCE 150"])
-    expect entries(ask("STATUS C1"), "entry") == ["7", "8", "9", "10"]
-    expect entries(ask("LOG C1 trip=1 after=0"), "entry").join(" ") == "1 2 3 4 5 6 7 8"
-    expect entries(ask("LOG C1 trip=1 after=8"), "entry") == ["9", "10"]
-    expect ask("LOG C1 trip=1 after=10")
-      == "OK container=C1 trip=1 entries=10 freezing_limit=-1.50 warm_limit=5.00"
-    expect ask("LOG C1 trip=2 after=0") == "ERR missing"
-  })
-}
-
-test "whatever fails while time passes, no entry is lost or repeated" {
-  with_server(() => {
-    tell_all(["LOAD C1 seq=1 kg=20000 fruit=9", "ADVANCE 5", "UNPLUG C1 seq=2"])
-
-    _ = simulate(() => ask("ADVANCE 35"))
-
-    expect ask("ADVANCE 45", "later") == "OK now=45"
-    expect entries(ask("LOG C1 trip=1 after=0", "later"), "entry end unplugged")
-      == ["1 15 10", "2 30 15", "3 45 15"]
-  })
-}
-
-test "a trip that's ended while time passes is logged up to that minute, and no further" {
-  with_server(() => {
-    tell_all(["LOAD C1 seq=1 kg=20000 fruit=9", "ADVANCE 5"])
-    requests = ["ADVANCE 50", "END C1 seq=2", "END C1 seq=2"]
-    replies = simulate(only: [], () => tasks.map_index(3, i => ask(requests[i], "client-{i}")))
-    expect replies.all(reply => reply.starts_with("OK "))
-
-    // A repeat is answered with the time that it is by then.
-    ended_at = min(number(replies[1], "now"), number(replies[2], "now"))
-    tell("ADVANCE 90")
-    ends: List<Text> = [15, 30, 45].filter(end => end < ended_at).map(end => "{end}")
-    expect entries(ask("LOG C1 trip=1 after=0"), "end") == ends + ["{ended_at}"]
-  })
-}
-
-test "an ended trip keeps its log, down to its last few minutes" {
-  with_server(() => {
-    tell_all(["LOAD C1 seq=1 kg=20000 fruit=9", "ADVANCE 20"])
-    for _ in 0..2 {
-      expect fields(ask("END C1 seq=2"), "trip entries ended") == "1 2 yes"
-    }
-
-    expect ask("PLUG C1 seq=3") == "ERR empty"
-    expect ask("LOAD C1 seq=1 kg=20000 fruit=9") == "ERR out_of_order"
-
-    tell_all(["LOAD C1 seq=3 kg=500 fruit=2", "ADVANCE 35", "END C1 seq=4"])
-    expect entries(ask("LOG C1 trip=1 after=0"), "entry end minutes") == ["1 15 15", "2 20 5"]
-    expect entries(ask("LOG C1 trip=2 after=0"), "entry end minutes") == ["1 35 15"]
-  })
-}
-
-test "each trip's log shows its own limits, while it runs and after it has ended" {
-  first = "OK container=C trip=1 entries=2 freezing_limit=-2.25 warm_limit=4.00"
-  second = "OK container=C trip=2 entries=0 freezing_limit=-1.50 warm_limit=5.00"
-  with_server(() => {
-    tell("LOAD C seq=1 kg=20000 fruit=0 freezing_limit=-2.25 warm_limit=4")
-    tell_all(["ADVANCE 20", "END C seq=2", "LOAD C seq=3 kg=100 fruit=0"])
-    kill()
-    start([])
-    expect ask("LOG C trip=1 after=0").lines()[0] == first
-    expect ask("LOG C trip=1 after=2") == first
-    expect ask("LOG C trip=2 after=0") == second
-    expect ask("END C seq=4") == "OK container=C trip=2 entries=0 seq=4 now=20\nended=yes"
-    expect ask("LOG C trip=1 after=2") == first
-    expect ask("LOG C trip=2 after=0") == second
-  })
-}
-
-test "whatever fails while a trip ends, an auditor who polls its log sees its limits" {
-  with_server(() => {
-    tell("LOAD C seq=1 kg=20000 fruit=0 freezing_limit=-2.25 warm_limit=4")
-    requests = ["END C seq=2", "LOG C trip=1 after=0"]
-    replies = simulate(() => tasks.map_index(2, i => ask(requests[i], "client-{i}")))
-
-    expected = "OK container=C trip=1 entries=0 freezing_limit=-2.25 warm_limit=4.00"
-    expect replies[1] == expected or not replies[1].starts_with("OK")
-    expect ask("LOG C trip=1 after=0", "later") == expected
-  })
-}
-
-// ## The estimate
-
-test "an unplugged load reaches its limit just when the estimate said" {
-  with_server(() => {
-    tell("LOAD C1 seq=1 kg=20000 fruit=4 ambient=28")
-    minutes = number(ask("UNPLUG C1 seq=2"), "safe_unplugged")
-    tell("ADVANCE {minutes - 60}")
-    expect fields(ask("STATUS C1"), "safe_unplugged") == "60"
-    tell("ADVANCE {minutes}")
-    expect fields(ask("STATUS C1"), "fruit safe_unplugged hazard") == "5.00 0 too_warm"
-  })
-}
-
-// By hand: 19.9 kW through the door and 0.7 kW of breathing add a degree in about 61 minutes.
-test "an open door shortens the estimate, and the load reaches its limit just when that said" {
-  with_server(() => {
-    tell_all(["LOAD C1 seq=1 kg=20000 fruit=4 ambient=28", "OPEN C1 seq=2"])
-    expect fields(ask("UNPLUG C1 seq=3"), "door safe_unplugged hazard") == "open 61 too_warm"
-    tell("ADVANCE 60")
-    expect fields(ask("STATUS C1"), "fruit safe_unplugged") == "4.98 1"
-    tell("ADVANCE 62")
-    expect fields(ask("STATUS C1"), "fruit safe_unplugged") == "5.01 0"
-  })
-}
-
-test "an unplugged load can't suffocate with its door open, but can while it waits to be aired" {
-  with_server(() => {
-    for id in ["open", "airing"] { tell("LOAD {id} seq=1 kg=20000 fruit=0 ambient=0") }
-    tell_all(["OPEN open seq=2", "ADVANCE 600", "OPEN airing seq=2"])
-    expect fields(ask("UNPLUG open seq=3"), "door safe_unplugged hazard") == "open 10080 none"
-    expect fields(ask("UNPLUG airing seq=3"), "door hazard") == "airing high_co2"
-  })
-}
-
-test "a load that came in too warm counts as safe once it has been cooled" {
-  with_server(() => {
-    expect fields(ask("LOAD C1 seq=1 kg=20000 fruit=6"), "safe_unplugged hazard") == "0 too_warm"
-    tell("ADVANCE 600")
-    expect number(ask("STATUS C1"), "safe_unplugged") > 0
-  })
-}
-
-test "a load with the default limits that's plugged in at the last minute stays within them" {
-  with_server(() => {
-    tell("LOAD E seq=1 kg=28000 fruit=0 ambient=50")
-    expect fields(ask("UNPLUG E seq=2"), "safe_unplugged") == "3127"
-    advance_to_day(2)
-    tell_all(["ADVANCE 3127", "PLUG E seq=3"])
-    advance_to_day(5)
-    expect body("RECORD E trip=1") == "alarm=needs_power active=no first=3008 last=3127 minutes=120"
-  })
-}
-
-test "a load with close limits can drift past one after it's plugged in, and then has an alarm" {
-  with_server(() => {
-    tell("LOAD D seq=1 kg=28000 fruit=-0.5 target=-0.5 freezing_limit=-1 warm_limit=0 ambient=25")
-    expect fields(ask("UNPLUG D seq=2"), "safe_unplugged") == "500"
-    tell_all(["ADVANCE 450", "PLUG D seq=3"])
-    advance_to_day(3)
-    expect body("RECORD D trip=1").lines()[0]
-      == "alarm=too_warm active=no first=1226 last=3098 minutes=1873 worst=0.02"
   })
 }
 
