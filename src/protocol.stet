@@ -50,33 +50,33 @@ fn is_verb(word: Str) -> Bool {
 
 fn parse_log(id: Str, words: [Str]) -> Request {
   var fields = Fields.parse(words)
-  trip = fields.whole("trip")
+  number = fields.whole("trip")
   after = fields.whole("after")
   fields.finish()
-  :log(parse_id(id), trip, after)
+  :log((parse_id(id), number), after)
 }
 
 fn parse_record(id: Str, words: [Str]) -> Request {
   var fields = Fields.parse(words)
-  trip = fields.whole("trip")
+  number = fields.whole("trip")
   fields.finish()
-  :record(parse_id(id), trip)
+  :record((parse_id(id), number))
 }
 
 fn parse_ack(id: Str, words: [Str]) -> Request {
   var fields = Fields.parse(words)
-  trip = fields.whole("trip")
+  number = fields.whole("trip")
   upto = fields.whole("upto")
   fields.finish()
-  :acknowledge(parse_id(id), trip, upto)
+  :acknowledge((parse_id(id), number), upto)
 }
 
 fn parse_alarms(words: [Str]) -> Request {
   var fields = Fields.parse(words)
   id = fields.text("after")
-  trip = fields.whole("trip")
+  number = fields.whole("trip")
   fields.finish()
-  :alarms((parse_id(id), trip))
+  :alarms((parse_id(id), number))
 }
 
 fn parse_order(

@@ -48,9 +48,9 @@ test "no datagram makes the parser panic" (datagram: List<u8>, text: Text) {
   _ = parse("GAS C1 seq=1 o2=5 co2={text}") catch _ {}
 }
 
-expect parse("RECORD C1 trip=2") == :record("C1", 2)
+expect parse("RECORD C1 trip=2") == :record(("C1", 2))
 expect parse("RECORD C1 trip=-1") fails :range
-expect parse("ACK C1 upto=9 trip=2") == :acknowledge("C1", 2, 9)
+expect parse("ACK C1 upto=9 trip=2") == :acknowledge(("C1", 2), 9)
 expect parse("ACK C1 trip=1 upto=-1") fails :range
 expect parse("ALARMS trip=0 after=C1") == :alarms(("C1", 0))
 expect parse("ALARMS after=C1 trip=-1") fails :range

@@ -6,6 +6,7 @@ import ./containers { Container }
 import ./endurance
 import ./physics { Activity, Climate }
 import ./reports { AlarmPage, LogPage, Status, TripRecord }
+import ./requests { TripKey }
 import ./trips { Entry }
 import ./units { Celsius, Hundredths }
 
@@ -26,9 +27,9 @@ fn limit_fields(limits: Limits) -> Text {
   "freezing_limit={shown(limits.freezing)} warm_limit={shown(limits.warm)}"
 }
 
-fn log_heading(page: LogPage) -> Text {
-  "container={page.id} trip={page.trip} entries={page.entry_count}"
-}
+fn log_heading(page: LogPage) -> Text { "{trip_fields(page.key)} entries={page.entry_count}" }
+
+fn trip_fields(key: TripKey) -> Text { "container={key.0} trip={key.1}" }
 
 fn entry_lines(page: LogPage) -> List<Text> {
   page.entries.map(((number, entry)) => entry_line(number, entry))
@@ -65,8 +66,8 @@ fn activity_fields(activity: Activity) -> Text {
 }
 
 pub fn trip_record(report: TripRecord) -> Text {
-  TripRecord { id, trip, now, record } = report
-  heading = "container={id} trip={trip} now={now} checked={record.checked} acked={record.acked}"
+  TripRecord { key, now, record } = report
+  heading = "{trip_fields(key)} now={now} checked={record.checked} acked={record.acked}"
   lines = Alarm.all.filter_map(alarm => alarm_line(alarm, try record.summary(alarm)))
   ([heading] + lines).join("\n")
 }
@@ -85,7 +86,7 @@ pub fn alarm_page(page: AlarmPage) -> Text {
 fn listed_line(report: TripRecord) -> Text {
   active = alarm_names(alarm => report.record.is_active(alarm))
   past = alarm_names(alarm => report.record.is_past(alarm))
-  "container={report.id} trip={report.trip} active={active} past={past}"
+  "{trip_fields(report.key)} active={active} past={past}"
 }
 
 fn alarm_names(is_wanted: fn(Alarm) -> Bool) -> Text {

@@ -33,8 +33,7 @@ test "the longest replies fit in a datagram" (container: Container) {
 
   entry = Entry { end: huge, tally, fruit: -20, air: Air { oxygen: 10, carbon_dioxide: 10 } }
   var page = LogPage {
-    id: "C".repeat(32),
-    trip: huge,
+    key: ("C".repeat(32), huge),
     limits: each(none, some(Limits { freezing: -4, warm: 30 })),
     entry_count: huge,
     entries: List.filled(reports.entries_per_page, (huge, entry)),
@@ -69,7 +68,7 @@ test "the longest replies about alarms fit in a datagram" {
     door_waiting: summary,
   }
 
-  report = TripRecord { id: "C".repeat(32), trip: huge, now: huge, record }
+  report = TripRecord { key: ("C".repeat(32), huge), now: huge, record }
   page = AlarmPage { now: huge, listed: huge, trips: List.filled(reports.trips_per_page, report) }
   room = talk.max_datagram_size - "OK #{"t".repeat(32)} \n".size
   expect trip_record(report).size <= room and alarm_page(page).size <= room

@@ -14,13 +14,7 @@ pub const trips_per_page = 8
 
 // `entry_count` is for the whole trip, and each of `entries` comes with its number. `limits` is
 // none if the trip ended before they were kept.
-pub data LogPage {
-  id: ContainerId,
-  trip: Size,
-  limits: Limits?,
-  entry_count: Int,
-  entries: List<(Int, Entry)>,
-}
+pub data LogPage { key: TripKey, limits: Limits?, entry_count: Int, entries: List<(Int, Entry)> }
 
 // `container` is none once its trip has ended.
 pub data Status { now: Size, sequence: Size, container: Container?, log: LogPage }
@@ -30,56 +24,49 @@ pub fn status(state: Yard, id: ContainerId) -> Status {
   claim if succeeds { result.container == state.trips.row(id)?.container }
 
   history = state.histories.get(id) else fail Rejection.missing
-  older_entries = entry_count(state, id, history.trip_count) - entries_per_status
+  latest: TripKey = (id, history.trip_count)
+  older_entries = entry_count(state, latest) - entries_per_status
   Status {
     now: state.now,
     sequence: history.last_order.sequence,
     container: state.trips.get(id)?.container,
-    log: log_page(state, id, history.trip_count, older_entries),
+    log: log_page(state, latest, older_entries),
   }
 }
 
-pub fn log_page(state: Yard, id: ContainerId, trip: Size, after: Int) -> LogPage {
+pub fn log_page(state: Yard, key: TripKey, after: Int) -> LogPage {
   // The limits that a client is told are the ones that the yard is proved to keep.
-  claim if succeeds { result.limits == state.logged_limits(id, trip) }
+  claim if succeeds { result.limits == state.logged_limits(key) }
 
-  if not state.has_trip(id, trip) { fail Rejection.missing }
+  if not state.has_trip(key) { fail Rejection.missing }
 
-  rows =
-    state.log.all().under((id, trip)).after((id, trip, after)).limit(entries_per_page).to_list()
-  entries = rows.map((((_, _, number), entry)) => (number, entry))
-  LogPage {
-    id,
-    trip,
-    limits: limits(state, id, trip),
-    entry_count: entry_count(state, id, trip),
-    entries,
-  }
+  rows = state.log.all().under(key).after((key.0, key.1, after)).limit(entries_per_page).to_list()
+  entries = rows.map((((_, _, entry_number), entry)) => (entry_number, entry))
+  LogPage { key, limits: limits(state, key), entry_count: entry_count(state, key), entries }
 }
 
-fn limits(state: Yard, id: ContainerId, trip: Size) -> Limits? {
-  if state.trips.get(id) is some(running) and running.number == trip {
-    return running.container.climate.load.limits()
+fn limits(state: Yard, key: TripKey) -> Limits? {
+  if state.trips.get(key.0) is some(trip) and trip.number == key.1 {
+    return trip.container.climate.load.limits()
   }
 
-  state.ended_limits.get((id, trip))
+  state.ended_limits.get(key)
 }
 
-fn entry_count(state: Yard, id: ContainerId, trip: Size) -> Int {
-  [(_, _, last_number)] =
-    state.log.all().under((id, trip)).reversed().limit(1).keys()[..] else return 0
+fn entry_count(state: Yard, key: TripKey) -> Int {
+  [(_, _, last_number)] = state.log.all().under(key).reversed().limit(1).keys()[..] else return 0
   last_number
 }
 
 // ## Alarms
 
-pub data TripRecord { id: ContainerId, trip: Int, now: Size, record: Record }
+pub data TripRecord { key: TripKey, now: Size, record: Record }
 
-pub fn trip_record(state: Yard, id: ContainerId, trip: Int) -> TripRecord {
+pub fn trip_record(state: Yard, key: TripKey) -> TripRecord {
   // The record that a client is told is the one that the yard is proved to keep.
-  claim if succeeds { result.record == state.record_of((id, trip)) }
+  claim if succeeds { result.record == state.record_of(key) }
 
-  TripRecord { id, trip, now: state.now, record: state.record(id, trip) }
+  TripRecord { key, now: state.now, record: state.record(key) }
 }
 
 // `listed` is for the whole yard.
@@ -87,6 +74,6 @@ pub data AlarmPage { now: Size, listed: Size, trips: List<TripRecord> }
 
 pub fn alarm_page(state: Yard, after: TripKey?) -> AlarmPage {
   keys = state.listed.all().after(after).limit(trips_per_page).keys()
-  trips = keys.map(((id, trip)) => trip_record(state, id, trip))
+  trips = keys.map(key => trip_record(state, key))
   AlarmPage { now: state.now, listed: state.listed.size(), trips }
 }

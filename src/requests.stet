@@ -6,7 +6,7 @@ import ./units { Ambient }
 
 pub type ContainerId = Text where is_name(it)
 
-// A container, and the number of one of its trips.
+// Names a trip, by its container and its number.
 pub type TripKey = (ContainerId, Int)
 
 // The client picks a tag for each request, and the reply repeats it.
@@ -16,9 +16,9 @@ pub type Request =
   | time
   | advance(minute: Size)
   | status(id: ContainerId)
-  | log(id: ContainerId, trip: Size, after: Size)
-  | record(id: ContainerId, trip: Size)
-  | acknowledge(id: ContainerId, trip: Size, upto: Size)
+  | log(key: TripKey, after: Size)
+  | record(key: TripKey)
+  | acknowledge(key: TripKey, upto: Size)
   | alarms(after: TripKey?)
   | order(id: ContainerId, order: Order)
 

@@ -64,8 +64,8 @@ fn respond(request: Request) -> Text {
   }
 
   // So is an ACK.
-  claim if succeeds and request is :acknowledge(id, trip, upto) {
-    yard.Yard.acknowledge(id: id, number: trip, upto: upto) returned _
+  claim if succeeds and request is :acknowledge(key, upto) {
+    yard.Yard.acknowledge(key: key, upto: upto) returned _
       and saved_state.Database.change returned _
   }
 
@@ -77,16 +77,16 @@ fn respond(request: Request) -> Text {
     }
     :status(id) =>
       replies.status(store.read_state(database.state(), state => reports.status(state, id)))
-    :log(id, trip, after) => replies.log_page(
-      store.read_state(database.state(), state => reports.log_page(state, id, trip, after))
+    :log(key, after) => replies.log_page(
+      store.read_state(database.state(), state => reports.log_page(state, key, after))
     )
-    :record(id, trip) => replies.trip_record(
-      store.read_state(database.state(), state => reports.trip_record(state, id, trip))
+    :record(key) => replies.trip_record(
+      store.read_state(database.state(), state => reports.trip_record(state, key))
     )
-    :acknowledge(id, trip, upto) => {
+    :acknowledge(key, upto) => {
       report = database.change(rules.no_caller(), (state, _) => {
-        state.acknowledge(id, trip, upto)
-        reports.trip_record(state, id, trip)
+        state.acknowledge(key, upto)
+        reports.trip_record(state, key)
       })
 
       replies.trip_record(report)

@@ -22,7 +22,7 @@ const max_loaded = 2_000
 // What's remembered of every container that has ever been loaded.
 pub data History { last_order: Order, trip_count: Size }
 
-// A container, the number of one of its trips, and the number of an entry, which counts from 1.
+// A trip's key, followed by the number of one of its entries, which counts from 1.
 pub type EntryKey = (ContainerId, Int, Int)
 
 // The key says it all.
@@ -34,8 +34,8 @@ pub type Yard {
   pub readonly histories: store.Table<ContainerId, History, store.OnDisk> = store.Table(),
   pub readonly log: store.Table<EntryKey, Entry, store.OnDisk> = store.Table(),
 
-  // By container and trip number. A trip that ended before these were kept has no row.
-  pub readonly ended_limits: store.Table<(ContainerId, Int), Limits, store.OnDisk> = store.Table(),
+  // A trip that ended before these were kept has no row.
+  pub readonly ended_limits: store.Table<TripKey, Limits, store.OnDisk> = store.Table(),
 
   // A running trip has its record with it. One that ended before there were alarms has no row
   // until it's acknowledged.
@@ -51,17 +51,17 @@ pub const database = saved_state.Database<Yard>.new()
 
 // ## Looking up a trip
 
-pub fn Yard.has_trip(self, id: ContainerId, number: Int) -> Bool {
-  1 <= number <= (@histories.get(id)?.trip_count else 0)
+pub fn Yard.has_trip(self, key: TripKey) -> Bool {
+  1 <= key.1 <= (@histories.get(key.0)?.trip_count else 0)
 }
 
-pub fn Yard.record(self, id: ContainerId, number: Int) -> Record {
-  claim succeeds == (1 <= number <= @trip_count(id))
-  claim if succeeds { result == @record_of((id, number)) }
+pub fn Yard.record(self, key: TripKey) -> Record {
+  claim succeeds == @has_begun(key)
+  claim if succeeds { result == @record_of(key) }
 
-  if not @has_trip(id, number) { fail Rejection.missing }
-  if @trips.get(id) is some(trip) and trip.number == number { return trip.watch.record }
-  @ended_records.get((id, number)) else Record {}
+  if not @has_trip(key) { fail Rejection.missing }
+  if @trips.get(key.0) is some(trip) and trip.number == key.1 { return trip.watch.record }
+  @ended_records.get(key) else Record {}
 }
 
 fn Yard.whole_intervals(self, trip: Trip) -> Int { (@now - trip.start) / interval_minutes }

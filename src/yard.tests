@@ -38,10 +38,10 @@ fn Yard.accepts(edit self, id: ContainerId, order: Order) -> Bool {
   true
 }
 
-fn Yard.whole_log(self, id: ContainerId, trip: Size) -> List<Entry> {
+fn Yard.whole_log(self, key: TripKey) -> List<Entry> {
   var entries = List<Entry>()
   loop {
-    page = reports.log_page(self, id, trip, entries.size)
+    page = reports.log_page(self, key, entries.size)
     if page.entries.is_empty() { return entries }
     for (_, entry) in page.entries { entries.push(entry) }
   }
@@ -76,10 +76,11 @@ test "each log matches a diary of its trip, whatever is delivered again" (steps:
 
   for id in ids {
     for index, diary in diaries.filter(each => each.id == id) {
-      expect reports.log_page(state, id, index + 1, 0).limits
+      key: TripKey = (id, index + 1)
+      expect reports.log_page(state, key, 0).limits
         == Limits { freezing: diary.load.freezing_limit, warm: diary.load.warm_limit }
 
-      entries = state.whole_log(id, index + 1)
+      entries = state.whole_log(key)
 
       // A trip that's still running has no entry yet for its current interval.
       intervals = diary.minutes.chunks(15).filter(each => each.size == 15 or diary.has_ended)
@@ -178,7 +179,7 @@ test "the records and the list match a film of each trip" (steps: List<AlarmStep
       }
       :ack(pick, age) => {
         edit film = films[Int(pick) % films.size]
-        state.acknowledge(film.key.0, film.key.1, state.now - age)
+        state.acknowledge(film.key, state.now - age)
         film.acked = max(film.acked, state.now - age)
       }
       :wait(minutes) => {
@@ -195,7 +196,7 @@ test "the records and the list match a film of each trip" (steps: List<AlarmStep
 
   var listed = Set<TripKey>()
   for film in films {
-    record = state.record(film.key.0, film.key.1)
+    record = state.record(film.key)
     expect record.checked == film.frames.size and record.acked == film.acked
     for alarm in Alarm.all {
       summary = film.summary(alarm)

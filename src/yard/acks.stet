@@ -2,33 +2,33 @@
 part of yard
 
 // Notes that someone has seen a trip's alarms up to that minute.
-pub fn Yard.acknowledge(edit self, id: ContainerId, number: Int, upto: Size) {
+pub fn Yard.acknowledge(edit self, key: TripKey, upto: Size) {
   // **An ACK** is accepted for any trip and any minute that there has been.
-  claim succeeds == (1 <= number <= (old self).trip_count(id) and upto <= old @now)
+  claim succeeds == ((old self).has_begun(key) and upto <= old @now)
   claim if fails { identical(self, old self) }
 
   // It raises `acked` in that trip's record, and changes nothing else in any.
   claim if succeeds {
-    every key: TripKey {
-      before = (old self).record_of(key)
-      acked = if key == (id, number) { max(before.acked, upto) } else { before.acked }
-      @record_of(key) == Record { ..before, acked }
+    every each: TripKey {
+      before = (old self).record_of(each)
+      acked = if each == key { max(before.acked, upto) } else { before.acked }
+      @record_of(each) == Record { ..before, acked }
     }
   }
 
   claim @keeps_alarms_since(old self)
   claim @now == old @now and identical(@log, old @log) and @has_only_aged_since(old self)
 
-  record = @record(id, number)
+  record = @record(key)
   if upto > @now { fail Rejection.range }
 
-  if @trips.get(id)?.number == number {
-    _ = @trips.update(id, trip => trip.watch.acknowledge(upto))
+  if @trips.get(key.0)?.number == key.1 {
+    _ = @trips.update(key.0, trip => trip.watch.acknowledge(upto))
   } else {
-    @ended_records.put((id, number), record.acknowledged(upto))
+    @ended_records.put(key, record.acknowledged(upto))
   }
 
-  @relist((id, number), record, record.acknowledged(upto))
+  @relist(key, record, record.acknowledged(upto))
 }
 
 // Keeps the list in step with a change to a trip's record.

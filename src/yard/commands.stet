@@ -96,9 +96,10 @@ fn Yard.end_trip(edit self, id: ContainerId) {
     @log.insert((id, trip.number, @whole_intervals(trip) + 1), entry)
   }
 
-  @ended_limits.insert((id, trip.number), trip.container.climate.load.limits())
+  key: TripKey = (id, trip.number)
+  @ended_limits.insert(key, trip.container.climate.load.limits())
   record = trip.watch.record.ended()
-  @ended_records.insert((id, trip.number), record)
-  @relist((id, trip.number), trip.watch.record, record)
+  @ended_records.insert(key, record)
+  @relist(key, trip.watch.record, record)
   @trips.remove(id)
 }

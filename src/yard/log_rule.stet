@@ -10,9 +10,9 @@ pub proof fn a_new_yard_has_exact_logs() { claim Yard {}.logs_are_exact() }
 
 spec fn Yard.log_is_exact(self, id: ContainerId, now: Int) -> Bool {
   trip_count = @trip_count(id)
-  later_trips_are_blank = every trip: Int {
-    every number: Int {
-      if trip > trip_count { @log.row((id, trip, number)) is none }
+  later_trips_are_blank = every trip_number: Int {
+    every entry_number: Int {
+      if trip_number > trip_count { @log.row((id, trip_number, entry_number)) is none }
     }
   }
 
@@ -28,10 +28,10 @@ spec fn Yard.log_is_exact(self, id: ContainerId, now: Int) -> Bool {
 // There's an entry for each quarter of an hour that begins between the trip's start and `end`, and
 // for no other. Each one covers its own quarter, as far as `end`.
 spec fn Yard.is_logged_until(self, id: ContainerId, trip: Trip, end: Int) -> Bool {
-  every number: Int {
-    begins = trip.start + 15 * (number - 1)
+  every entry_number: Int {
+    begins = trip.start + 15 * (entry_number - 1)
     is_due = trip.start <= begins < end
-    match @log.row((id, trip.number, number)) {
+    match @log.row((id, trip.number, entry_number)) {
       some(entry) =>
         is_due and entry.end == min(begins + 15, end) and entry.tally.minutes == entry.end - begins
       none => not is_due

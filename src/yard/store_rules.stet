@@ -10,7 +10,7 @@ pub Yard is saved_state.Stored {
 
     entries_are_timely = after.log.all_changes(
       before.log,
-      ((id, trip, _), _, _) => before.trips.get(id)?.number == trip,
+      ((id, trip_number, _), _, _) => before.trips.get(id)?.number == trip_number,
     )
     kept_closed = tx.keeps_rule("only a running trip gains an entry", entries_are_timely)
     proved require kept_closed
@@ -47,3 +47,5 @@ pub Yard is saved_state.Stored {
 
 // How many trips a container has begun, which is also the number of its latest.
 spec fn Yard.trip_count(self, id: ContainerId) -> Int { @histories.row(id)?.trip_count else 0 }
+
+spec fn Yard.has_begun(self, key: TripKey) -> Bool { 1 <= key.1 <= @trip_count(key.0) }
