@@ -42,15 +42,7 @@ pub fn log_page(state: Yard, key: TripKey, after: Int) -> LogPage {
 
   rows = state.log.all().under(key).after((key.0, key.1, after)).limit(entries_per_page).to_list()
   entries = rows.map((((_, _, entry_number), entry)) => (entry_number, entry))
-  LogPage { key, limits: limits(state, key), entry_count: entry_count(state, key), entries }
-}
-
-fn limits(state: Yard, key: TripKey) -> Limits? {
-  if state.trips.get(key.0) is some(trip) and trip.number == key.1 {
-    return trip.container.climate.load.limits()
-  }
-
-  state.ended_limits.get(key)
+  LogPage { key, limits: state.limits(key), entry_count: entry_count(state, key), entries }
 }
 
 fn entry_count(state: Yard, key: TripKey) -> Int {

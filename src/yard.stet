@@ -34,11 +34,10 @@ pub type Yard {
   pub readonly histories: store.Table<ContainerId, History, store.OnDisk> = store.Table(),
   pub readonly log: store.Table<EntryKey, Entry, store.OnDisk> = store.Table(),
 
-  // A trip that ended before these were kept has no row.
+  // A running trip has its limits and its record with it, and END moves them to these tables. They
+  // are two because the store refuses any change to a trip's limits, while an ACK has to change its
+  // record. A trip that an earlier version ended may also have a row in one and not the other.
   pub readonly ended_limits: store.Table<TripKey, Limits, store.OnDisk> = store.Table(),
-
-  // A running trip has its record with it. One that ended before there were alarms has no row
-  // until it's acknowledged.
   pub readonly ended_records: store.Table<TripKey, Record, store.OnDisk> = store.Table(),
 
   // The trips that need attention, so that listing them doesn't take reading every record.
@@ -55,12 +54,27 @@ pub fn Yard.has_trip(self, key: TripKey) -> Bool {
   1 <= key.1 <= (@histories.get(key.0)?.trip_count else 0)
 }
 
+// Returns none if the trip has ended, or hasn't begun.
+fn Yard.running_trip(self, key: TripKey) -> Trip? {
+  trip = try @trips.get(key.0)
+  if trip.number == key.1 { trip } else { none }
+}
+
+// Returns none for a trip that ended before limits were kept.
+pub fn Yard.limits(self, key: TripKey) -> Limits? {
+  claim result == @logged_limits(key)
+
+  if @running_trip(key) is some(trip) { return trip.container.climate.load.limits() }
+  @ended_limits.get(key)
+}
+
+// A trip that ended before there were alarms has a blank record, and no row until it has an ACK.
 pub fn Yard.record(self, key: TripKey) -> Record {
   claim succeeds == @has_begun(key)
   claim if succeeds { result == @record_of(key) }
 
   if not @has_trip(key) { fail Rejection.missing }
-  if @trips.get(key.0) is some(trip) and trip.number == key.1 { return trip.watch.record }
+  if @running_trip(key) is some(trip) { return trip.watch.record }
   @ended_records.get(key) else Record {}
 }
 

@@ -22,7 +22,7 @@ pub fn Yard.acknowledge(edit self, key: TripKey, upto: Size) {
   record = @record(key)
   if upto > @now { fail Rejection.range }
 
-  if @trips.get(key.0)?.number == key.1 {
+  if @running_trip(key) is not none {
     _ = @trips.update(key.0, trip => trip.watch.acknowledge(upto))
   } else {
     @ended_records.put(key, record.acknowledged(upto))
