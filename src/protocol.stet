@@ -4,7 +4,7 @@ import ./cherries { FreezingLimit, Kilograms, Load, WarmLimit }
 import ./containers { Settings }
 import ./controller { TargetCarbonDioxide, TargetOxygen, TargetTemperature }
 import ./rejection { Rejection }
-import ./requests { Command, ContainerId, Order, Request, Tag }
+import ./requests { Command, ContainerId, Order, Request, Tag, TripKey }
 import ./units { Ambient, Celsius, Hundredths, Percent }
 
 // Splits "#tag request" in two. Returns none for any other datagram, which gets no reply. Replies
@@ -17,85 +17,91 @@ pub fn split_tag(datagram: [u8]) -> (Tag, Str)? {
 
 pub fn parse(text: Str) -> Request {
   words = text.words().list()
-  match words[..] {
-    ["TIME"] => :time
-    ["ADVANCE", minute] => :advance(parse_whole(minute))
-    ["STATUS", id] => :status(parse_id(id))
-    ["LOG", id, ..] => parse_log(id, words[2..])
-    ["RECORD", id, ..] => parse_record(id, words[2..])
-    ["ACK", id, ..] => parse_ack(id, words[2..])
-    ["ALARMS"] => :alarms(none)
-    ["ALARMS", ..] => parse_alarms(words[1..])
-    ["LOAD", id, ..] => parse_order(id, words[2..], fields => {
-      load = parse_load(edit fields)
-      fruit = fields.decimal<Celsius>("fruit") else fail Rejection.syntax
-      :load(load, in_range(Ambient.of(fruit)), parse_settings(edit fields))
-    })
-    ["SET", id, ..] => parse_order(id, words[2..], fields => :set(parse_settings(edit fields)))
-    ["UNPLUG", id, ..] => parse_order(id, words[2..], _ => :unplug)
-    ["PLUG", id, ..] => parse_order(id, words[2..], _ => :plug)
-    ["OPEN", id, ..] => parse_order(id, words[2..], _ => :open)
-    ["CLOSE", id, ..] => parse_order(id, words[2..], _ => :close)
-    ["END", id, ..] => parse_order(id, words[2..], _ => :end)
-    ["GAS", id, ..] => parse_order(id, words[2..], fields => :gas(parse_mix(edit fields)))
-    [verb, ..] if is_verb(verb) => fail Rejection.syntax
+  verb = words.first() else fail Rejection.unknown
+  arguments = words[1..]
+  match verb {
+    "TIME" => if arguments.is_empty() { :time } else { fail Rejection.syntax }
+    "ADVANCE" => :advance(parse_whole(only_word(arguments)))
+    "STATUS" => :status(parse_id(only_word(arguments)))
+    "LOG" => {
+      (key, after) = parse_trip_and_whole(arguments, "after")
+      :log(key, after)
+    }
+    "RECORD" => :record(parse_id_and_fields(arguments, fields => fields.whole("trip")))
+    "ACK" => {
+      (key, upto) = parse_trip_and_whole(arguments, "upto")
+      :acknowledge(key, upto)
+    }
+    "ALARMS" if arguments.is_empty() => :alarms(none)
+    "ALARMS" => :alarms(parse_fields(arguments, parse_page_start))
+    "LOAD" => parse_order(arguments, parse_load)
+    "SET" => parse_order(arguments, fields => :set(parse_settings(edit fields)))
+    "UNPLUG" => parse_order(arguments, _ => :unplug)
+    "PLUG" => parse_order(arguments, _ => :plug)
+    "OPEN" => parse_order(arguments, _ => :open)
+    "CLOSE" => parse_order(arguments, _ => :close)
+    "END" => parse_order(arguments, _ => :end)
+    "GAS" => parse_order(arguments, fields => :gas(parse_mix(edit fields)))
     else => fail Rejection.unknown
   }
 }
 
-fn is_verb(word: Str) -> Bool {
-  word is "TIME" | "ADVANCE" | "STATUS" | "LOG" | "LOAD" | "SET" | "UNPLUG" | "PLUG" | "OPEN"
-    | "CLOSE" | "END" | "GAS" | "RECORD" | "ACK"
+// ## The words after a verb
+
+fn only_word(words: [Str]) -> Str {
+  [word] = words else fail Rejection.syntax
+  word
 }
 
-fn parse_log(id: Str, words: [Str]) -> Request {
+// Refuses any field that `read_fields` leaves, so that a misspelled limit isn't silently replaced
+// by its default.
+fn parse_fields<T>(words: [Str], read_fields: fn(edit Fields) -> T fails Rejection) -> T {
   var fields = Fields.parse(words)
-  number = fields.whole("trip")
-  after = fields.whole("after")
-  fields.finish()
-  :log((parse_id(id), number), after)
+  values = read_fields(edit fields)
+  if not fields.unread.is_empty() { fail Rejection.syntax }
+  values
 }
 
-fn parse_record(id: Str, words: [Str]) -> Request {
-  var fields = Fields.parse(words)
-  number = fields.whole("trip")
-  fields.finish()
-  :record((parse_id(id), number))
-}
-
-fn parse_ack(id: Str, words: [Str]) -> Request {
-  var fields = Fields.parse(words)
-  number = fields.whole("trip")
-  upto = fields.whole("upto")
-  fields.finish()
-  :acknowledge((parse_id(id), number), upto)
-}
-
-fn parse_alarms(words: [Str]) -> Request {
-  var fields = Fields.parse(words)
-  id = fields.text("after")
-  number = fields.whole("trip")
-  fields.finish()
-  :alarms((parse_id(id), number))
-}
-
-fn parse_order(
-  id: Str,
+// If both the id and a field are bad, it's the field that decides the error.
+fn parse_id_and_fields<T>(
   words: [Str],
-  parse_command: fn(edit Fields) -> Command fails Rejection,
-) -> Request {
-  var fields = Fields.parse(words)
-  order = Order { sequence: fields.whole("seq"), command: parse_command(edit fields) }
-
-  fields.finish()
-  :order(parse_id(id), order)
+  read_fields: fn(edit Fields) -> T fails Rejection,
+) -> (ContainerId, T) {
+  id = words.first() else fail Rejection.syntax
+  values = parse_fields(words[1..], read_fields)
+  (parse_id(id), values)
 }
+
+// Parses "id trip=N name=N".
+fn parse_trip_and_whole(words: [Str], name: Str) -> (TripKey, Size) {
+  (id, (number, value)) =
+    parse_id_and_fields(words, fields => (fields.whole("trip"), fields.whole(name)))
+  ((id, number), value)
+}
+
+fn parse_order(words: [Str], parse_command: fn(edit Fields) -> Command fails Rejection) -> Request {
+  (id, order) = parse_id_and_fields(words, fields => Order {
+    sequence: fields.whole("seq"),
+    command: parse_command(edit fields),
+  })
+
+  :order(id, order)
+}
+
+// ## Values
 
 fn parse_id(word: Str) -> ContainerId { ContainerId.of(word) else fail Rejection.syntax }
 
 fn parse_whole(word: Str) -> Size { in_range(Size.of(word.to_int() else fail Rejection.syntax)) }
 
-fn parse_load(edit fields: Fields) -> Load {
+// The trip after which a page of ALARMS begins.
+fn parse_page_start(edit fields: Fields) -> TripKey {
+  id = fields.text("after")
+  number = fields.whole("trip")
+  (parse_id(id), number)
+}
+
+fn parse_load(edit fields: Fields) -> Command {
   var load = Load { kilograms: in_range(Kilograms.of(fields.whole("kg"))) }
   if fields.decimal<Celsius>("freezing_limit") is some(limit) {
     load.freezing_limit = in_range(FreezingLimit.of(limit))
@@ -105,7 +111,8 @@ fn parse_load(edit fields: Fields) -> Load {
     load.warm_limit = in_range(WarmLimit.of(limit))
   }
 
-  load
+  fruit = fields.decimal<Celsius>("fruit") else fail Rejection.syntax
+  :load(load, in_range(Ambient.of(fruit)), parse_settings(edit fields))
 }
 
 fn parse_settings(edit fields: Fields) -> Settings {
@@ -126,6 +133,8 @@ fn parse_mix(edit fields: Fields) -> Mix {
 }
 
 fn in_range<T: Plain>(number: T?) -> T { number else fail Rejection.range }
+
+// ## Fields
 
 // A request's name=value fields that haven't been read yet.
 type Fields { unread: Map<Text, Text> }
@@ -153,9 +162,4 @@ fn Fields.decimal<D: Decimal>(edit self, name: Str) -> D? {
   value = try @unread.swap_remove(name)
   number = Hundredths.read(value) else fail Rejection.syntax
   in_range(D.from_decimal(number, :down))
-}
-
-// Refuses any field that's left, so that a misspelled limit isn't silently replaced by its default.
-fn Fields.finish(self) {
-  if not @unread.is_empty() { fail Rejection.syntax }
 }
