@@ -1,41 +1,9 @@
 #!/usr/bin/env python3
 """Runs the built server with a full yard for a simulated day, killing it partway through."""
-import itertools
-import os
-import socket
-import subprocess
+from yard_server import ask, send, server_until_killed, server_until_stopped
 
 CONTAINERS = [f"CHRU{number:028}" for number in range(2_000)]
 DAY = 24 * 60
-
-tags = itertools.count()
-client = socket.socket(type=socket.SOCK_DGRAM)
-client.connect(("127.0.0.1", int(os.environ["PORT"])))
-client.settimeout(120)
-
-
-def start_server(speed):
-    command = [os.environ["PROGRAM"], "--port", os.environ["PORT"], "--speed", str(speed)]
-    server = subprocess.Popen(command, stdout=subprocess.PIPE)
-    assert server.stdout.readline() == b"ready\n"
-    return server
-
-
-def send(request):
-    tag = f"#{next(tags)}"
-    client.send(f"{tag} {request}".encode())
-    return tag
-
-
-def ask(request):
-    """Returns the reply without its tag."""
-    tag = send(request)
-    while True:
-        reply = client.recv(65_536).decode()
-        assert len(reply) <= 1_400, reply
-        verdict, reply_tag, rest = reply.split(" ", 2)
-        if reply_tag == tag:
-            return f"{verdict} {rest.strip()}"
 
 
 def ask_fields(request):
@@ -125,31 +93,22 @@ def end_trips():
         assert (heading["freezing_limit"], heading["warm_limit"]) == ("-1.50", "5.00"), container
 
 
-server = start_server(speed=0)
-try:
+with server_until_killed():
     fill_yard()
     send(f"ADVANCE {DAY}")
     wait_for_minute(DAY // 2)
-    server.kill()
-    server.wait()
 
-    server = start_server(speed=0)
+with server_until_stopped():
     assert ask(f"ADVANCE {DAY}") == f"OK now={DAY}"
     check_logs()
     check_alarms()
     gas_loads()
-    server.terminate()
-    assert server.wait(30) == 0
 
-    server = start_server(speed=3_600)
+with server_until_stopped(speed=3_600):
     wait_for_minute(DAY + 30)
     ask_fields(f"END {CONTAINERS[0]} seq=4")
     ask_fields("LOAD extra seq=1 kg=1 fruit=0")
-    server.terminate()
-    assert server.wait(30) == 0
 
-    server = start_server(speed=0)
+with server_until_killed():
     end_trips()
     acknowledge_ended_trips()
-finally:
-    server.kill()
