@@ -1,8 +1,8 @@
 # Breathing Fruit Containers
 
-A UDP server that simulates refrigerated containers of cherries, for an exporter's yard software to poll and command.
+This program simulates a yard of refrigerated containers of cherries. It's a UDP server that an exporter's yard software can poll and command, to set targets, unplug a container for a move or ask to open its door.
 
-The fruit uses oxygen and gives off carbon dioxide and heat, faster when it's warm. Each minute, each container chooses how hard to cool and whether to vent or scrub. Both of those add heat, so a warm load gets only as much fresh air as it needs to stay safe, and a cooled one is held at its gas targets. The numbers are plausible for a 40-foot container, but aren't calibrated against a real one.
+The fruit uses oxygen and gives off carbon dioxide and heat, faster when it's warm, so each container has to trade fresh air against cooling. The numbers are plausible for a 40-foot container, but aren't calibrated against a real one.
 
 ## Running it
 
@@ -30,6 +30,40 @@ The last reply is:
     entry=1 end=15 minutes=15 fruit=3.92 o2=20.84 co2=0.10 min_supply=-1.50 unplugged=0 vented=0 scrubbed=0 open=0
     entry=2 end=30 minutes=15 fruit=3.90 o2=20.78 co2=0.16 min_supply=-1.50 unplugged=10 vented=0 scrubbed=0 open=0
     entry=3 end=45 minutes=15 fruit=3.92 o2=20.71 co2=0.23 min_supply=off unplugged=15 vented=0 scrubbed=0 open=0
+
+Ctrl-C or SIGTERM stops the server, and it goes on from the same minute when it's started again. It has these exit codes.
+
+| Code | What it means |
+|-|-|
+| 0 | It was told to stop. |
+| 1 | It failed for a reason that isn't listed here, such as a port that's in use. |
+| 2 | An option is wrong, or this version can't use the saved data. |
+| 3 | Another server is using the data folder. |
+| 4 | The saved data is damaged. |
+| 101, 102, 143 | It panicked, ran out of memory, or was stopped partway through a write, in that order. |
+
+## What a container does
+
+A container's *unit* runs whenever it has power and its door isn't open. It heats or cools the fruit toward its target with *supply air*, which always stays between the load's freezing limit and its warm limit.
+
+The door opens only on air that's *fit to breathe*, with at least 19.5% oxygen and at most 0.5% carbon dioxide. Until then, a container that was asked to open is *airing*, for however long that takes. The request stands, and an open door stays open, until `CLOSE` or `END`.
+
+The unit can also vent, which brings in fresh air, and scrub, which removes carbon dioxide. Both cost cooling. Each minute, it follows the first of these rows that fits.
+
+| The load | It's vented | It's scrubbed |
+|-|-|-|
+| It's cooled first. | Only when it needs air, with oxygen under 3% or carbon dioxide over 16% | When carbon dioxide is over 15% |
+| It's airing. | Always | Never |
+| Its gas targets would freeze it. | Only when it needs air | When carbon dioxide is over its target |
+| It's any other load. | When oxygen is under its target, or carbon dioxide is more than a point over its own | When carbon dioxide is over its target |
+
+A load is *cooled first* for either of two reasons:
+- It's *warm*, which means that its fruit is over 1 °C above its target and over 2.5 °C above its freezing limit.
+- A minute of the row that would otherwise fit would leave its fruit above its warm limit, and over 0.01 °C above its target.
+
+A load that's airing is cooled first only if it also breathes much faster than the vent can clear, and may then show `door=airing vent=off`. A load of 28 t does that from 21 to 50 °C, and none does at 20 °C or below.
+
+A load's gas targets *would freeze it* if the yard is colder than its freezing limit, and a minute of the last row would leave its fruit below that limit, and over 0.01 °C below its target.
 
 ## The protocol
 
@@ -77,7 +111,7 @@ All but `kg` may have two decimal places.
 
 **Gassing.** `GAS` needs both `o2`, from 3 to 20, and `co2`, from 0 to 15. They may have two decimal places, and come to 21 at most. The targets stay as they were, and the fruit and the unit go on from the new air. The reply has the new estimate, the next log entry has the readings at its end, and alarms see the new air at their next check.
 
-Someone may be inside an open container, and one that's airing would vent the gas away. So **`GAS` is refused as `door_open` while the door is airing or open,** unless the mix is fit to breathe (at least 19.5% oxygen and at most 0.5% carbon dioxide). Send `CLOSE` first. A door that's airing opens at once on such a mix.
+Someone may be inside an open container, and one that's airing would vent the gas away. So **`GAS` is refused as `door_open` while the door is airing or open,** unless the mix is fit to breathe. Send `CLOSE` first. A door that's airing opens at once on such a mix.
 
 **The estimate.** `safe_unplugged` is how many minutes from now the load would stay safe with no power and no further commands. `hazard` is what would harm it next, or is harming it already: `too_warm`, `too_cold`, `low_o2` (under 2%) or `high_co2` (over 18%). With `hazard=none`, it lasts at least the week that the estimate looks ahead.
 
@@ -116,85 +150,62 @@ An alarm is *past* if it isn't active and its `last` is later than `acked`. `ALA
 
 For an `ACK`'s `upto`, use the `now` of the reply that was read, so that it covers only what has been seen.
 
-**Errors.** src/rejection.stet explains each reason, and none of those changes anything. There's also `down`, when the disk has failed and the request may or may not have been carried out, so send it again.
+**Errors.** A refused request changes nothing, except as `down` says.
+
+| Reason | What it means |
+|-|-|
+| `unknown` | There's no such request. Verbs are in capitals. |
+| `syntax` | A word or a field is missing, repeated, unexpected or malformed. |
+| `range` | A number is out of range, or the minute of an `ADVANCE` or an `ACK` is too far ahead. |
+| `missing` | There's no such container or trip to read or acknowledge. |
+| `down` | The disk has failed. The request may or may not have been carried out, so send it again. |
+| `out_of_order` | The command is neither the container's next, nor a repeat of its last. |
+| `unsafe_target` | The target temperature is outside the load's limits. |
+| `loaded` | A `LOAD` names a container that's already on a trip. |
+| `full` | A `LOAD` finds 2,000 containers on a trip already. |
+| `empty` | Any other command names a container that isn't on a trip. |
+| `door_open` | A `GAS` would put unfit air behind a door that's airing or open. |
 
 **Saved data that's cut short from outside after a crash may open without its last commands,** even confirmed ones. The server can't tell that from a write that the crash interrupted.
 
+## What's proved
+
+`stet prove --thorough` proves these for every load and every order of commands.
+
+- **The door** is open only on air that's fit to breathe, and never still airing once the air is fit. Only a new `OPEN` unlocks it, and only `CLOSE` or `END` locks it again. No command puts unfit air behind a door that's airing or open.
+- **The unit** runs, vents and scrubs just as [described above](#what-a-container-does), and so keeps rule 8 of NOTES.md. Its supply air stays within the load's limits. Fruit drops below its freezing limit only in a yard that's colder than that. A warm load above 10 °C gets colder in every minute that it's vented without needing air.
+- **The air** never falls below 2% oxygen or rises above 18% carbon dioxide while a load has power, and no `GAS` takes it there.
+- **The log** has exactly one entry for each interval, plugged in or not, up to the trip's last minute. No entry shows supply air below its load's freezing limit. Each minute is counted as it was spent, and an entry has the readings at its end. The limits that a log shows never change, and are those that its `LOAD` gave.
+- **The estimate** is exact. A safe load that's unplugged and left alone stays safe for that long, and meets the named hazard a minute later, unless it lasts the week. An unsafe one gets 0. A safe, locked load with the default limits that's plugged in within its estimate, and left alone, never gets more than 0.01 °C past either limit.
+- **Alarms** are checked once a minute, and are active just when their table says. A trip is on the saved list just while it has an active or a past alarm, and no change removes an alarm from a record. Only `ACK` raises `acked`, and never past the present. Neither a check nor an `ACK` changes a container, its log or its `seq`.
+- **A command** changes nothing unless it has its container's next number, which it then uses up. With that number, it's refused only for the last five reasons in the table of errors, and then changes nothing. It does just what it names, to its own container, so `GAS` leaves the fruit, the log and the alarms alone. A command or an `ACK` is confirmed only after the store has accepted it.
+
+The simulation of a container can't panic or overflow.
+
+The proofs are about this simulation, and say nothing of a real container. They begin with a request that has been parsed, and end with the values that a reply is worded from. Those about the yard assume that the store works as documented. Those about the log and alarms also assume that only this program, in any version, wrote the saved data.
+
+Three things are checked at run time. The store refuses to change or remove a log entry or an ended trip's limits, or to add an entry for a trip that isn't running. A container that's read from disk is checked against its ranges and the rule about its door. An alarm's counts are checked for overflow.
+
+## What's only tested
+
+`stet test --thorough --scripts` tests these, which aren't proved.
+
+- The physics is plausible, and the unit does in the end cool a load, reach its gas targets and air it out.
+- The right loads count as breathing too fast for the vent, apart from the two cases that are named above.
+- Running totals end up right, though each minute's step is proved. Those are an entry's counts and `min_supply`, a record's counts and `worst`, and the time that a door has been open or airing.
+- Requests are parsed rightly, each refusal has the right error, and replies are paged, rounded and worded rightly. That includes sorting alarms into `active` and `past`.
+- The clock keeps its speed, and `ADVANCE` stops at the right minute.
+- Whatever was confirmed survives crashes, power failures and a full or slow disk, and clients can act at the same time.
+- Data that an earlier version saved still opens.
+
 ## How it's built
+
+The modules are in src/.
 
 - **air**, **cherries** and **physics** say what a minute does to a load, and **controller** chooses what the unit does about it.
 - **containers** adds the door and the plug, **trips** makes log entries, and **endurance** makes the estimate.
 - **watches** checks a trip each minute, and **alarms** keeps the record of what it found.
-- **yard** has the saved tables and the commands, and **yard_clock** moves the time. **alarm_rule**, **limits_rule**, **log_rule**, **order_rule** and **supply_rule** define what every change to the yard is proved to keep.
-- **talk** handles each datagram, which **protocol** parses, **reports** reads the answer to, and **replies** words.
+- **yard** has the saved tables. In src/yard/, **commands**, **acks** and **time** change them, **store_rules** lists what every change has to keep, and the files that end in `_rule` say what that means. **yard_clock** decides when time passes.
+- **talk** handles each datagram. It has **protocol** parse the request, **reports** read the answer and **replies** word it.
 
-## What's proved
-
-**The door**
-- It's only ever open while the air has at least 19.5% oxygen and at most 0.5% carbon dioxide, and it's never still airing once the air is that good.
-- Only a new `OPEN` for that container unlocks it. The request stands, and an open door stays open, until `CLOSE` or `END`.
-- No command puts unfit air behind a door that's airing or open.
-- While it's airing and has power, the vent runs, unless the load is cooled first. That this gets the door open in the end is only tested.
-- Only a load that breathes much faster than the vent can clear is cooled first. 28 t does from 21 to 50 °C, and no load does at 20 °C or below. Which other loads do is only tested. Such a load gets only the air that a warm one needs (see below) in just two cases:
-  - Its fruit is over 1 °C above its target.
-  - A minute of airing would leave its fruit above its warm limit, and over 0.01 °C above its target.
-- So it's never vented just for airing in a minute that leaves its fruit above its warm limit, unless it's then within 0.01 °C of its target. Any other load is aired even above its warm limit.
-
-**The unit**
-
-Here, *locked* means `door=locked`, so it leaves out a door that's airing.
-- Supply air is never commanded below the load's freezing limit, or above its warm limit. Fruit never drops below its freezing limit unless the yard is colder than that limit. In such a yard it can, even with power.
-- While a load has power, its oxygen never falls below 2% and its carbon dioxide never rises above 18%, whatever its targets. Reaching those targets is only tested. No `GAS` takes the air past those levels either.
-- A locked load's gas targets *would freeze it* if the yard is colder than its freezing limit, and a minute of holding them would leave its fruit below that limit, and over 0.01 °C below its target.
-- A locked load counts as *warm* in either of two cases:
-  - Its fruit is over 1 °C above its target, and over 2.5 °C above its freezing limit.
-  - A minute of holding its gas targets would leave its fruit above its warm limit, and over 0.01 °C above its target. If they would freeze it, that's judged by the minute without the venting that they ask for.
-- A warm load that's locked and has power gets only the air that it needs. It's vented when oxygen is under 3% or carbon dioxide is over 16%, and scrubbed when carbon dioxide is over 15%.
-- Any other locked load with power follows its gas targets. It's vented when oxygen is under its target or carbon dioxide is over its target by more than a point, and scrubbed when carbon dioxide is over its target at all. But if they would freeze it, it's vented only as a warm load is, and only the scrubber follows its target.
-- A locked load is never vented or scrubbed just for a gas target in a minute that leaves its fruit above its warm limit, unless it's then within 0.01 °C of its target.
-- In a yard that's colder than its freezing limit, a locked load is never vented just for a gas target in a minute that leaves its fruit below that limit, unless it's then within 0.01 °C of its target.
-- A load that's above 10 °C and over 1 °C above its target gets colder in every minute that it's vented without needing air. That every load with power is cooled in the end is only tested.
-
-**The log**
-- A trip's saved log has exactly one entry for each interval that has passed, plugged in or not. Ending the trip logs the remaining minutes, and it never gains an entry after that. No entry is ever changed or removed.
-- Each minute is counted as it was spent, and an entry has the readings at its end.
-- An entry's `min_supply` is the coldest supply air that was commanded, and is never below the freezing limit of that trip's load.
-- The limits that a trip's log shows are those that its `LOAD` gave, and nothing that happens later changes them. A trip that's running in an earlier version's data keeps its load's limits, and one whose limits are unknown never gains any.
-
-**The estimate**
-- A safe load that's unplugged and left alone stays safe for every minute of its estimate. Unless that's a full week, it meets the named hazard a minute later. A load that's unsafe already gets 0, and a hazard that it has.
-- After `UNPLUG`, a container that's left alone does just what the estimate foresaw, minute for minute.
-- A safe, locked load with the default limits that's plugged in within its estimate, and left alone, never gets more than 0.01 °C past either limit. So it has no `too_warm` or `too_cold` alarm afterwards, whatever its weight, its yard and its targets. With other limits, the proof covers only the time without power.
-
-**Alarms**
-- Each running trip is checked once a minute. An alarm becomes active just when the table above says, and the check then updates its `first`, `last`, `minutes` and `worst`. Otherwise it's inactive, and they stay as they were.
-- An unplugged load has `needs_power`, and is listed, after every minute that leaves it harmed or within two hours of harm. That's just when its estimate is under 120.
-- A trip is on the yard's saved list just while one of its alarms is active, or has a `last` that's later than `acked`. Reading that list out in pages, and sorting a line's alarms into `active` and `past`, are only tested.
-- No change removes an alarm from a record, moves its `first`, or lowers its `last` or `minutes`. `END` makes a trip's alarms inactive, and no other numbered command changes a record.
-- Neither time nor a numbered command changes `acked`, and it's never later than now, so no `ACK` covers a check that's still to come.
-- An `ACK` is accepted just when the trip exists and its minute isn't later than now. It raises that trip's `acked` to that minute, and changes nothing else in any record, nor any container, log entry or `seq`. It's confirmed only after its change has returned from the store.
-
-**Commands**
-- Only time and numbered commands change a container. A command changes nothing unless it has the container's next number. One that succeeds uses that number up for good, and one that's refused changes nothing.
-- A command with the next number is accepted, unless the container is loaded (for `LOAD`) or empty (for the rest), the target is outside the load's limits, the yard is full, or it's a `GAS` that would leave unfit air behind a door that's airing or open. A repeat of the last one succeeds too.
-- A command does just what it names. It leaves the other containers and the time alone, and during a trip it never changes the fruit or the load's limits. Only `GAS` changes the air.
-- A `GAS` leaves exactly its mix, and no copy with the same number is carried out again. It changes no target, log entry or alarm record, and changes the door only by opening one that's airing, if the mix is fit to breathe.
-- A command is confirmed only after a change that carried it out has returned from the store.
-
-The simulation of a container can't panic or overflow. That an alarm's counts don't overflow is checked each minute, at run time.
-
-### Where the proofs stop
-- They're about this simulation, and say nothing of a real container.
-- They begin with a request that has been parsed, and end with the values that a reply is worded from.
-- Running totals are proved to be updated correctly each minute, but their final values are only tested. Those are an entry's counts and `min_supply`, a record's counts and `worst`, and how long a door has been open or airing, which decides when the two door alarms begin.
-- Those about the yard assume that the store works as documented. Those about the log's entries and about alarms also assume that this program, or an earlier version of it, wrote all of the saved data, starting from an empty yard.
-
-### Checked at run time
-The store also refuses any change that edits or removes an entry, adds one to a trip that isn't running, or edits or removes an ended trip's limits. A container that's read from disk is checked against its ranges and the rule that its door is open only on fit air.
-
-### Only tested
-- Whether the physics is plausible, and that the controller cools a load, reaches its targets and airs a container out.
-- Parsing requests, which error a refusal gives, and paging, rounding and wording replies.
-- That data which an earlier version saved still opens.
-- The clock's speed, and that `ADVANCE` stops at the right minute.
-- That confirmed commands, log entries, alarms and `ACK`s survive crashes, power failures and a full or slow disk, and that clients can act at the same time.
+The tests in src/scenes/ run the whole server on a simulated network and disk, and the scripts in test/ run the built program.
