@@ -2,14 +2,16 @@
 
 This program simulates a yard of refrigerated containers of cherries. It's a UDP server that an exporter's yard software can poll and command, to set targets, unplug a container for a move or ask to open its door.
 
-The fruit uses oxygen and gives off carbon dioxide and heat, faster when it's warm, so each container has to trade fresh air against cooling. The numbers are plausible for a 40-foot container, but aren't calibrated against a real one.
+The fruit uses oxygen and gives off carbon dioxide and heat, faster when it's warm, so each container has to trade fresh air against cooling. The numbers are plausible for a 40-foot container, but aren't calibrated against a real one. Read the [warnings](#warnings) before you write a client.
 
 ## Running it
+
+Build the server, and start it with its yard in the folder `data`, which it creates. It prints `ready` once it's listening.
 
     stet build
     tmp/main --port 7400 --data data --speed 0
 
-`--speed` is simulated minutes per real minute, up to 3600, and is 1 by default. With 0, only `ADVANCE` moves the time. The server listens on 127.0.0.1, and has no sign-in. In another terminal, with bash:
+`--speed` is simulated minutes per real minute, up to 3600, and is 1 by default. With 0, only `ADVANCE` moves the time. The server listens on 127.0.0.1, and has no sign-in. In another terminal, with bash, load a container and unplug it for 25 minutes:
 
     exec 3<> /dev/udp/127.0.0.1/7400
     ask() { echo "$1" >&3; timeout 10 dd bs=1400 count=1 status=none <&3; }
@@ -19,7 +21,7 @@ The fruit uses oxygen and gives off carbon dioxide and heat, faster when it's wa
     ask '#4 ADVANCE 45'
     ask '#5 STATUS C1'
 
-The last reply is:
+On a new yard, the last reply says that the load can stay unplugged for 781 more minutes before it gets too warm:
 
     OK #5 container=C1 trip=1 entries=3 seq=2 now=45
     kg=20000 freezing_limit=-1.50 warm_limit=5.00
@@ -52,18 +54,37 @@ The unit can also vent, which brings in fresh air, and scrub, which removes carb
 
 | The load | It's vented | It's scrubbed |
 |-|-|-|
-| It's cooled first. | Only when it needs air, with oxygen under 3% or carbon dioxide over 16% | When carbon dioxide is over 15% |
+| It's cooled first. | Just when it needs air, with oxygen under 3% or carbon dioxide over 16% | When carbon dioxide is over 15% |
 | It's airing. | Always | Never |
-| Its gas targets would freeze it. | Only when it needs air | When carbon dioxide is over its target |
+| Its gas targets would freeze it. | Just when it needs air | When carbon dioxide is over its target |
 | It's any other load. | When oxygen is under its target, or carbon dioxide is more than a point over its own | When carbon dioxide is over its target |
 
 A load is *cooled first* for either of two reasons:
 - It's *warm*, which means that its fruit is over 1 °C above its target and over 2.5 °C above its freezing limit.
 - A minute of the row that would otherwise fit would leave its fruit above its warm limit, and over 0.01 °C above its target.
 
-A load that's airing is cooled first only if it also breathes much faster than the vent can clear, and may then show `door=airing vent=off`. A load of 28 t does that from 21 to 50 °C, and none does at 20 °C or below.
+A load that's airing is cooled first only if it also breathes much faster than the vent can clear, as 28 t does from 21 to 50 °C, and no load does at 20 °C or below. Its status may then show `door=airing` with `vent=off`.
 
 A load's gas targets *would freeze it* if the yard is colder than its freezing limit, and a minute of the last row would leave its fruit below that limit, and over 0.01 °C below its target.
+
+## Warnings
+
+**The door**
+- **An OK for `OPEN` doesn't mean that the door is open.** Poll until `door=airing` becomes `door=open`.
+- **`END` tells nobody that the air is fit.** It doesn't wait for the door, so only `door=open` says that it's safe to go in.
+
+**The fruit**
+- **Airing can freeze a small load with close limits.** In a freezing yard, the vent runs for a door that was asked to open even if that takes the fruit below its freezing limit. Such a yard can freeze a locked load too, even with power.
+- **Gas targets can hold a load at its warm limit, leaving no time for a move.** That raises no alarm while it has power, so read `safe_unplugged` before you send `UNPLUG`.
+- **A load with close limits may drift past one after `PLUG`,** even if that came in time. The estimate covers only the time without power, and the unit can barely hold such a load.
+
+**Delayed requests**
+- **A refused command isn't final.** It doesn't use up its number, so a delayed copy is carried out if it's acceptable by then. A `GAS` that was sent too early, and then again with the right number, can gas a load twice. Wait for a command's OK before you send the next number.
+- **A refused `ADVANCE` or `ACK` isn't final either.** A delayed copy is carried out if its minute is in range by then. So a mistyped `ADVANCE` can age the yard by up to a day after it has been corrected, and a mistyped `ACK` can cover alarms that nobody has seen.
+
+**The records**
+- **A door that's opened and shut within one minute logs no open time.** In the same way, a container that's plugged in again within the minute logs no unplugged time.
+- **Saved data that's cut short from outside after a crash may open without its last commands,** even confirmed ones. The server can't tell that from a write that the crash interrupted.
 
 ## The protocol
 
@@ -75,22 +96,18 @@ A request is one datagram of text, of up to 1,400 bytes, which begins with `#` a
 | `ADVANCE minute` | Runs the whole yard up to that time, which is at most a day ahead. |
 | `STATUS id` | Gives the container's status, its estimate and its last 4 log entries. |
 | `LOG id trip=N after=N` | Gives a trip's limits, and up to 8 entries of its log. Start with `after=0`. |
-| `LOAD id seq=N kg=N fruit=T …` | Starts a trip, plugged in, locked and full of fresh air. It takes any field below. |
+| `LOAD id seq=N kg=N fruit=T …` | Starts a trip, plugged in, locked and full of fresh air, as if the container had been aired and packed afresh. It takes any field below. |
 | `SET id seq=N …` | Changes `target`, `target_o2`, `target_co2` or `ambient`. |
-| `UNPLUG id seq=N`, `PLUG id seq=N` | Cuts or restores power. Without it, nothing cools, vents or scrubs. |
-| `OPEN id seq=N` | Asks to open the door. **OK doesn't mean that it's open:** poll until `door=airing` becomes `door=open`. |
+| `UNPLUG id seq=N`, `PLUG id seq=N` | Cuts or restores power. |
+| `OPEN id seq=N` | Asks to open the door. |
 | `CLOSE id seq=N` | Locks the door, or withdraws the request to open it. |
 | `GAS id seq=N o2=P co2=P` | Replaces the air with that mix, at once, with or without power. |
 | `END id seq=N` | Ends the trip. Its log is kept, and the status says `ended=yes`. |
 | `ALARMS`, `ALARMS after=id trip=N` | Lists up to 8 trips that need attention, from the start or after that one. |
 | `RECORD id trip=N` | Gives a trip's alarms, whether it's running or has ended. |
-| `ACK id trip=N upto=M` | Says that someone has seen that trip's alarms up to minute M, which can't be later than now. It's answered with the record once it's on disk, takes no `seq`, and is safe to repeat. |
+| `ACK id trip=N upto=M` | Says that someone has seen that trip's alarms up to minute M, which can't be later than now. It's answered with the record once it's on disk, and is safe to repeat. |
 
-`seq` numbers each container's commands from 1, across all of its trips, and the status shows the last one used. A command is answered with the status once it's on disk. If no reply comes, send the same request again, which is always safe. A refused command doesn't use up its number, so a delayed copy of one that was sent too early can still be carried out. To avoid that, wait for a command's OK before you send the next number.
-
-**A refused `ADVANCE` or `ACK` isn't final either.** A delayed copy is carried out if its minute is in range by then. So a mistyped `ADVANCE` can age the yard by up to a day after it has been corrected, and a mistyped `ACK` can cover alarms that nobody has seen.
-
-**`END` tells nobody that the air is fit.** It doesn't wait for the door, so only `door=open` says that it's safe to go in. `LOAD` stands for a container that has been aired and packed afresh, which is why it starts with fresh air.
+A request with a `seq` is a *command*. `seq` numbers each container's commands from 1, across all of its trips, and the status shows the last one used. A command is answered with the status once it's on disk. If no reply comes, send the same request again, which is always safe: a repeat of the last command is confirmed, and does nothing.
 
 | Field | Meaning | Range | Default |
 |-|-|-|-|
@@ -105,25 +122,23 @@ A request is one datagram of text, of up to 1,400 bytes, which begins with `#` a
 
 All but `kg` may have two decimal places.
 
-**Gas targets can hold a load at its warm limit, leaving no time for a move.** That raises no alarm while it has power, so read `safe_unplugged` before you send `UNPLUG`.
+### Gassing
+`GAS` needs both `o2`, from 3 to 20, and `co2`, from 0 to 15. They may have two decimal places, and come to 21 at most. The targets stay as they were, and the fruit and the unit go on from the new air. The reply has the new estimate, and the log and the alarms see the new air at their next reading.
 
-**Airing can freeze a small load with close limits.** In a freezing yard, the vent runs for a door that was asked to open even if that takes the fruit below its freezing limit.
+Someone may be inside an open container, and one that's airing would vent the gas away. So send `CLOSE` first, or `GAS` is refused unless its mix is fit to breathe. A door that's airing opens at once on such a mix.
 
-**Gassing.** `GAS` needs both `o2`, from 3 to 20, and `co2`, from 0 to 15. They may have two decimal places, and come to 21 at most. The targets stay as they were, and the fruit and the unit go on from the new air. The reply has the new estimate, the next log entry has the readings at its end, and alarms see the new air at their next check.
+### The estimate
+`safe_unplugged` is how many minutes from now the load would stay safe with no power and no further commands. `hazard` is what would harm it next, or is harming it already: `too_warm` or `too_cold` (past one of its limits), `low_o2` (under 2%) or `high_co2` (over 18%). With `hazard=none`, it lasts at least the week that the estimate looks ahead.
 
-Someone may be inside an open container, and one that's airing would vent the gas away. So **`GAS` is refused as `door_open` while the door is airing or open,** unless the mix is fit to breathe. Send `CLOSE` first. A door that's airing opens at once on such a mix.
-
-**The estimate.** `safe_unplugged` is how many minutes from now the load would stay safe with no power and no further commands. `hazard` is what would harm it next, or is harming it already: `too_warm`, `too_cold`, `low_o2` (under 2%) or `high_co2` (over 18%). With `hazard=none`, it lasts at least the week that the estimate looks ahead.
-
-The estimate covers only the time without power. **A load with close limits may drift past one after `PLUG`,** even if that came in time, since the unit can barely hold it. A safe, locked load with the default limits won't, if it's plugged in within its estimate and left alone.
-
-**The log.** An entry covers the 15 `minutes` up to its `end`, and has the readings at that time. Only an ended trip's last entry can be shorter. `min_supply` is the coldest supply air that was commanded, and `unplugged`, `vented`, `scrubbed` and `open` count minutes. **A door that's opened and shut within one minute logs no open time.** The first line of a `LOG` reply ends with the limits that the trip was loaded with, whether it's running or has ended:
+### The log
+A trip has an entry for every 15 `minutes` since it was loaded, with the readings at the entry's `end`. Only an ended trip's last entry can be shorter. `min_supply` is the coldest supply air that was commanded, and `unplugged`, `vented`, `scrubbed` and `open` count minutes. The first line of a `LOG` reply ends with the limits that the trip was loaded with, whether it's running or has ended:
 
     OK #6 container=C1 trip=1 entries=3 freezing_limit=-1.50 warm_limit=5.00
 
 Both are `unknown` for a trip that was ended by an earlier version, which didn't keep them.
 
-**Alarms.** At the end of every minute, each running trip is checked for these, by its unrounded readings.
+### Alarms
+At the end of every minute, each running trip is checked for these, by its unrounded readings.
 
 | Alarm | It holds when |
 |-|-|
@@ -150,7 +165,8 @@ An alarm is *past* if it isn't active and its `last` is later than `acked`. `ALA
 
 For an `ACK`'s `upto`, use the `now` of the reply that was read, so that it covers only what has been seen.
 
-**Errors.** A refused request changes nothing, except as `down` says.
+### Errors
+A refused request changes nothing, except as `down` says.
 
 | Reason | What it means |
 |-|-|
@@ -166,8 +182,6 @@ For an `ACK`'s `upto`, use the `now` of the reply that was read, so that it cove
 | `empty` | Any other command names a container that isn't on a trip. |
 | `door_open` | A `GAS` would put unfit air behind a door that's airing or open. |
 
-**Saved data that's cut short from outside after a crash may open without its last commands,** even confirmed ones. The server can't tell that from a write that the crash interrupted.
-
 ## What's proved
 
 `stet prove --thorough` proves these for every load and every order of commands.
@@ -176,7 +190,7 @@ For an `ACK`'s `upto`, use the `now` of the reply that was read, so that it cove
 - **The unit** runs, vents and scrubs just as [described above](#what-a-container-does), and so keeps rule 8 of NOTES.md. Its supply air stays within the load's limits. Fruit drops below its freezing limit only in a yard that's colder than that. A warm load above 10 °C gets colder in every minute that it's vented without needing air.
 - **The air** never falls below 2% oxygen or rises above 18% carbon dioxide while a load has power, and no `GAS` takes it there.
 - **The log** has exactly one entry for each interval, plugged in or not, up to the trip's last minute. No entry shows supply air below its load's freezing limit. Each minute is counted as it was spent, and an entry has the readings at its end. The limits that a log shows never change, and are those that its `LOAD` gave.
-- **The estimate** is exact. A safe load that's unplugged and left alone stays safe for that long, and meets the named hazard a minute later, unless it lasts the week. An unsafe one gets 0. A safe, locked load with the default limits that's plugged in within its estimate, and left alone, never gets more than 0.01 °C past either limit.
+- **The estimate** is exact. A safe load that's unplugged and left alone stays safe for that long. Unless that's a full week, it meets the named hazard a minute later. An unsafe one gets 0. A safe, locked load with the default limits that's plugged in within its estimate, and left alone, never gets more than 0.01 °C past either limit.
 - **Alarms** are checked once a minute, and are active just when their table says. A trip is on the saved list just while it has an active or a past alarm, and no change removes an alarm from a record. Only `ACK` raises `acked`, and never past the present. Neither a check nor an `ACK` changes a container, its log or its `seq`.
 - **A command** changes nothing unless it has its container's next number, which it then uses up. With that number, it's refused only for the last five reasons in the table of errors, and then changes nothing. It does just what it names, to its own container, so `GAS` leaves the fruit, the log and the alarms alone. A command or an `ACK` is confirmed only after the store has accepted it.
 
@@ -191,9 +205,9 @@ Three things are checked at run time. The store refuses to change or remove a lo
 `stet test --thorough --scripts` tests these, which aren't proved.
 
 - The physics is plausible, and the unit does in the end cool a load, reach its gas targets and air it out.
-- The right loads count as breathing too fast for the vent, apart from the two cases that are named above.
+- The right loads count as breathing too fast for the vent, which is proved only for 28 t from 21 to 50 °C, and for fruit at 20 °C or below.
 - Running totals end up right, though each minute's step is proved. Those are an entry's counts and `min_supply`, a record's counts and `worst`, and the time that a door has been open or airing.
-- Requests are parsed rightly, each refusal has the right error, and replies are paged, rounded and worded rightly. That includes sorting alarms into `active` and `past`.
+- Requests are parsed correctly, each refusal has the right error, and replies are paged, rounded and worded correctly. That includes sorting alarms into `active` and `past`.
 - The clock keeps its speed, and `ADVANCE` stops at the right minute.
 - Whatever was confirmed survives crashes, power failures and a full or slow disk, and clients can act at the same time.
 - Data that an earlier version saved still opens.
