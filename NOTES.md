@@ -17,28 +17,15 @@
 11. A load that's left unplugged has `needs_power` for the two hours before it's harmed, or from its next check if it hasn't that long.
 
 ## Other rules that a user would notice
-- Air is fit to breathe when it has at least 19.5% oxygen and at most 0.5% carbon dioxide.
-- Each load states its own freezing limit, which is -1.5 °C by default.
-- An interval is 15 simulated minutes, counted from loading.
-- A load is unsafe when its fruit is above its warm limit or below its freezing limit, or has under 2% oxygen or over 18% carbon dioxide.
-- The server listens on loopback only.
-- `END` doesn't wait for the door, since most containers leave the yard sealed.
-- A refusal isn't final. A command that was refused as early is still one that the client sent, under that number, so a delayed copy of it is carried out if that number is next. So is a copy of a `LOAD` that was refused as `full`, once there's room.
 - The yard's time stands still while the server is down or can't save, and runs slower if the machine can't keep up. No minute is skipped.
-- The simulation moves in whole minutes, so a container that's unplugged and plugged in again within one logs no unplugged time.
-- A load counts as warm when its fruit is both over 1 °C above its target and over 2.5 °C above its freezing limit. A locked load also counts as warm in any minute in which holding its gas targets would leave its fruit both above its warm limit and over 0.01 °C above its target. That's judged without any venting that would freeze it.
-- While a load counts as warm, carbon dioxide may rise to 15% and oxygen may fall to 3%, whatever their targets and however cold the yard is.
-- The vent helps the scrubber once carbon dioxide is more than one point too high. So a target that's too low for the scrubber alone is held only to within a point.
-- In a hot yard, or with a target near the freezing limit, the fruit may settle above its target, since supply air can't go below the freezing limit.
-- The unit heats as well as cools, and supply air is never above the load's warm limit. That holds even if the load then freezes, as a small one with very close limits can in a yard at -20 °C.
-- An open door never shuts itself, since someone may be inside. The unit is off until `CLOSE`.
-- Airing out needs power, apart from what leaks in. A load that's cooled first shows `door=airing vent=off` meanwhile. A request to open waits for as long as that takes, until it's withdrawn.
+- A carbon dioxide target that's too low for the scrubber alone is held only to within a point.
+- In a hot yard, or with a target near the freezing limit, the fruit may settle above its target.
+- Without power, an airing container gets only the air that leaks in, which may still be enough to open its door.
 - A load is never cooled below its target to open its door. So a full load that's held at about 20 °C or more airs until its target is lowered.
 - A container can be unplugged whatever its door is doing.
 - Fruit may be loaded outside its limits. Ice, humidity and lasting damage aren't modeled, so a load that's brought back within its limits counts as safe again.
 - Replies round to two places, but decisions use six, so a door can still be airing at `co2=0.50`.
 - Alarms see a container only at its checks. So a door that's shut and opened again within one minute counts as having stayed open.
 - A door that was open or airing in an earlier version's data is counted from its trip's first check.
-- A trip has one line in its record for each alarm, however often that has come and gone, and an `ACK` covers all of a trip's alarms.
-- At most 2,000 containers are on a trip at once. Logs and alarm records are kept forever.
+- Logs and alarm records are kept forever.
 - With 2,000 containers, even if all are unplugged, a simulated day takes at most twice as long as it did before there were alarms.
