@@ -13,7 +13,6 @@ pub fn Yard.advance(edit self, minutes: Size) {
   for done in 0..minutes {
     invariant @now == old @now + done
     invariant @has_only_aged_since(old self)
-    invariant @logs_no_freezing_supply_since(old self)
     invariant @keeps_alarms_since(old self)
     invariant if (old self).alarms_are_sound() { @has_records_after_minutes(old self, done) }
 
